@@ -1,0 +1,32 @@
+# Notes
+
+## Open questions about the spec
+
+- **Is checking out a choice?** The spec says that a guest "can" check out. Here they do so at once, on anyone's turn. Nobody gains by staying, and a button would be a race against the next card.
+- **Who wins if one card gives two players their second checkout?** Here they share the win.
+- **What if a card leaves no empty room below ten?** Here the card is still played, and nobody checks in on that turn.
+- **Can a lucky number be used twice?** Here it can't, so a win takes two different ones.
+- **Are unused lucky numbers shown when the game ends?** Here they never are.
+- **Can a game go on for ever?** Room numbers have no limit, but here a game that nobody has won after 1,000 turns ends with no winner. Most take 10 to 30.
+
+## Rules that must always hold
+
+### Who may see and do what
+
+- A **visitor** may read how to play, create an account and sign in.
+- **Anyone who is signed in** may open a hotel, and is then its host. With a hotel's code they may see its name and who is in it, and take a seat until the deal. They can't watch its game.
+- A **player** sees every guest, every turn and every checkout in their hotel, and their own lucky numbers and cards. They may play on their own turn, skip a rival whose time has run out, and leave.
+- The **host** is a player who may also add robots, remove players before the deal, and deal. They see no more than any other player.
+- **Staff and admins** look after accounts. They see no more of a hotel than anyone else.
+
+### The game
+
+1. No two guests ever share a room, however large the numbers become.
+2. A card moves every guest at once, by the same exact rule. Nothing else moves a guest, and no guest is lost.
+3. A new guest checks into an empty room below ten.
+4. Only the player whose turn it is can play, with a card that they hold, and nobody plays a turn twice.
+5. Only the host deals, and only once. Everyone gets three different lucky numbers, which never change.
+6. A guest checks out only from one of their owner's unused lucky numbers, and always does on reaching one, whoever played the card.
+7. Nobody is told another player's lucky number until it has been used for a checkout.
+8. Two checkouts win, and nothing else does. A game that's over never changes.
+9. The record of a turn is never changed.
