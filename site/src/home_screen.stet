@@ -1,0 +1,44 @@
+// The first screen has the player's hotels, and the ways into another.
+import ../../share/house_rules { Pace }
+import ../../src/hotels { Listing }
+import ./layout { Field, MemberLayout }
+
+view HomeScreen() at "/" in MemberLayout {
+  live listings = await Server.hotels.mine()
+
+  <main class="flow">
+    <h1>"Your hotels"</h1>
+    <div class="home">
+      <div class="stack">
+        if @listings.is_empty() {
+          <p class="empty">"You have no hotels yet. Open one, and invite your friends."</p>
+        }
+        for listing in @listings { <ListingCard listing={listing}/> }
+      </div>
+      <div class="stack"><OpenForm/></div>
+    </div>
+  </main>
+}
+
+view ListingCard(listing: Listing) {
+  <a class="card listing" href="/hotels/{listing.code}" aria-label={listing.name}>
+    <div>
+      <h3>{listing.name}</h3>
+      <p class="muted">{listing.players.join(", ")}</p>
+    </div>
+  </a>
+}
+
+view OpenForm() {
+  <form class="card" on.submit={_ = await Server.hotels.open(form)}>
+    <h2>"Open a hotel"</h2>
+    <Field label="Hotel name" name="name" value="The Grand Hilbert" required autocomplete="off"/>
+    <label>
+      "Pace"
+      <select name="pace">
+        for pace in Pace.all { <option value={pace.name}>{pace.label}</option> }
+      </select>
+    </label>
+    <button class="primary">"Open the doors"</button>
+  </form>
+}

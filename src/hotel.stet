@@ -1,0 +1,16 @@
+// A hotel is where a group of friends plays one game. All of its players may see all of this.
+import ../share/house_rules { max_players, Pace }
+
+pub type HotelName = Text
+  where not it.is_blank() and it.char_count() <= 40, "Enter a name of up to 40 characters."
+
+// `id` is their account's.
+pub data Player { id: Text, name: Text }
+
+// A player's place in `players` is their seat, which is also the order of play.
+pub data Hotel { name: HotelName, host_id: Text, pace: Pace, opened: Moment, players: List<Player> }
+  where players.size <= max_players
+
+pub fn Hotel.seat_of(self, player_id: Str) -> Int? {
+  @players.find_where(player => player.id == player_id)
+}
