@@ -13,3 +13,17 @@ pub fn from_bytes(bytes: [u8]) -> Text {
 }
 
 expect from_bytes([0, 8, 31, 32, 255]) == "2AZ2Z"
+
+pub fn spaced(code: Str) -> Text {
+  code.bytes.chunks(5).map(group => group.utf8_lossy()).join(" ")
+}
+
+// Forgives spaces, hyphens and small letters.
+pub fn from_typed(typed: Str) -> Text? {
+  code = typed.replace(" ", "").replace("-", "").upper_ascii()
+  if code.size == length and code.bytes.all(byte => alphabet.has(byte)) { code } else { none }
+}
+
+expect spaced("ABCDE23456") == "ABCDE 23456"
+expect from_typed(each("ABCDE 23456", " abcde-23456")) == "ABCDE23456"
+expect from_typed(each("", "ABCDE2345", "ABCDE234567", "../account")) is none

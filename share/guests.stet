@@ -7,7 +7,9 @@ import ./rooms { Room }
 pub data Guest { key arrived: Int, seat: Seat, room: Room }
 
 pub spec fn are_apart(guests: [Guest]) -> Bool {
-  every i in 0..guests.size { every j in 0..i { guests[i].room.value() != guests[j].room.value() } }
+  every i in 0..guests.size {
+    every j in 0..i { guests[i].room.value() != guests[j].room.value() }
+  }
 }
 
 pub fn Guest.is_in(self, number: Int) -> Bool {
@@ -16,7 +18,9 @@ pub fn Guest.is_in(self, number: Int) -> Bool {
   @room.to_int() == number
 }
 
-pub fn Guest.is_in_any(self, numbers: [LuckyNumber]) -> Bool { numbers.any(number => @is_in(number)) }
+pub fn Guest.is_in_any(self, numbers: [LuckyNumber]) -> Bool {
+  numbers.any(number => @is_in(number))
+}
 
 pub fn Guest.moved_by(self, card: Card) -> Guest { Guest { ..self, room: card.move(@room) } }
 

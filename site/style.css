@@ -34,6 +34,32 @@
 .top-bar .wordmark { margin-inline-end: auto; color: var(--brass); font: 600 1.1rem var(--font-heading) }
 .top-bar .account span { max-width: 12rem; overflow: hidden; text-overflow: ellipsis; white-space: nowrap }
 
+.eyebrow {
+  color: var(--brass);
+  font: 600 .75rem var(--font-sans);
+  letter-spacing: .14em;
+  text-transform: uppercase;
+}
+
+.seat-0 { --seat: #ff8f7a }
+.seat-1 { --seat: #6cc7ff }
+.seat-2 { --seat: #d2a4ff }
+.seat-3 { --seat: #7ddfa5 }
+.seat-4 { --seat: #f2f0e6 }
+.seat-5 { --seat: #ff9ccb }
+
+.token {
+  display: inline-grid;
+  flex: none;
+  place-items: center;
+  width: var(--token-size, 2.25rem);
+  aspect-ratio: 1;
+  border-radius: 50%;
+  background: var(--seat);
+  color: var(--ink);
+}
+.token svg { width: 66%; height: 66% }
+
 .sign-in { width: 100%; max-width: 24rem; margin-inline: auto }
 .signed-out { visibility: hidden }
 .sign-in-again { width: 26rem; border: 0; background: none; box-shadow: none }

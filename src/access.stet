@@ -1,5 +1,7 @@
 // Who may see and do what. Queries and mutations get their rows from these functions, and don't
 // test the user themselves.
+import calls
+import ../share/house_rules { Seat }
 import ./hotel { Hotel }
 import ./state { State }
 
@@ -7,4 +9,23 @@ import ./state { State }
 pub fn hotels_of(db: State, user_id: Str) -> List<(Text, Hotel)> {
   found = db.hotels.all_with_key(it => it.player, user_id).to_list()
   found.sorted_by(((_, hotel)) => hotel.opened).reversed()
+}
+
+// Whoever has a hotel's code has been invited. They may see who is there, and ask for a seat.
+pub fn invitation(db: State, code: Str) -> Hotel {
+  db.hotels.get(code) else fail calls.not_found("No hotel has that code. It may have been closed.")
+}
+
+pub data Seated { hotel: Hotel, seat: Seat }
+
+pub fn as_player(db: State, user_id: Str, code: Str) -> Seated {
+  hotel = invitation(db, code)
+  seat = hotel.seat_of(user_id) else fail calls.forbidden("You don't have a seat in this hotel.")
+  Seated { hotel, seat }
+}
+
+pub fn as_host(db: State, user_id: Str, code: Str) -> Hotel {
+  hotel = as_player(db, user_id, code).hotel
+  if hotel.host_id != user_id { fail calls.forbidden("Only the host can do that.") }
+  hotel
 }

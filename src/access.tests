@@ -1,7 +1,8 @@
 import server/access_test { Customer }
-import server/scenarios { anonymous }
+import server/scenarios { TestClient, anonymous }
 import server/two_worlds
 import ./account { joined, signed_in }
+import ./lobby { gather, seen_by }
 import ./main { play }
 import ./people { invited }
 
@@ -13,6 +14,8 @@ test "each route keeps users apart" with scenarios {
   access_test.run(play, set_up_users, [
     :shared("/_calls/account/join"),
     :shared("/_calls/reset/*"),
+    // A hotel's code is an invitation, which works for whoever has it.
+    :shared_input("/_calls/hotel_view/get /_calls/lobby/join", "code"),
   ])
 }
 
@@ -45,11 +48,21 @@ fn set_up_users(name: Str) -> Customer {
   expect signed_out.post("/_calls/sign_out", "").status() == 204
   ((clerk, _), (leaver, leaver_id)) =
     (invited("clerk-{name}", :staff), invited("left-{name}", :staff))
+  friend = joined("friend-{name}")
+  use_a_lobby(user, friend, name)
   Customer {
-    people: [user],
+    people: [user, friend],
     staff: [copy admin, copy clerk],  // They may see every user's data.
     staff_only: ["/_calls/people/*"],
     refused: [(signed_out, "/_calls/account/my_name"), (clerk, only_for_admins)],
     leavers: [(leaver, admin.new_call(Server.people.set_disabled(leaver_id, true)))],
   }
+}
+
+fn use_a_lobby(host: TestClient, friend: TestClient, name: Str) {
+  code = gather([host, friend], name)
+  friend.send(Server.lobby.leave(code))
+  friend.send(Server.lobby.join(code))
+  host.send(Server.lobby.remove(code, seen_by(host, code).players[1].id))
+  friend.send(Server.lobby.join(code))
 }

@@ -1,5 +1,5 @@
 // A hotel is where a group of friends plays one game. All of its players may see all of this.
-import ../share/house_rules { max_players, Pace }
+import ../share/house_rules { max_players, Pace, Seat }
 
 pub type HotelName = Text
   where not it.is_blank() and it.char_count() <= 40, "Enter a name of up to 40 characters."
@@ -11,6 +11,13 @@ pub data Player { id: Text, name: Text }
 pub data Hotel { name: HotelName, host_id: Text, pace: Pace, opened: Moment, players: List<Player> }
   where players.size <= max_players
 
-pub fn Hotel.seat_of(self, player_id: Str) -> Int? {
-  @players.find_where(player => player.id == player_id)
+pub fn Hotel.seat_of(self, player_id: Str) -> Seat? {
+  claim match result {
+    some(seat) => @players.get(seat)?.id == player_id
+    none => every player in @players { player.id != player_id }
+  }
+
+  Seat.of(try @players.find_where(player => player.id == player_id))
 }
+
+pub fn Hotel.has_player(self, player_id: Str) -> Bool { @seat_of(player_id) is not none }

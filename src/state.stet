@@ -48,12 +48,21 @@ pub State is saved_state.Stored {
   // nothing is saved. To add a rule, copy one of these, and test it in state.tests.
   fn rules(before: State, after: State, edit tx: saved_state.Tx) {
     // A new table won't compile until it's listed here. Give it a rule, or write `name: _`.
-    State { names, hotels: _ } = after
+    State { names, hotels } = after
 
     only_own_name = names.all_changes(before.names, (member_id, _, _) => member_id == tx.user_id)
     tx.guard_rule(
       "only staff can set someone else's name",
       only_own_name or tx.role >= Role.staff.rank(),
     )
+
+    is_hosts_doing = hotels.all_changes(before.hotels, (_, was, now) => match (was, now) {
+      (some(earlier), some(later)) => earlier.host_id == later.host_id
+      (some(hotel), none) | (none, some(hotel)) => hotel.host_id == tx.user_id
+      (none, none) => true
+    })
+
+    kept_hosts = tx.keeps_rule("only its one host opens or closes a hotel", is_hosts_doing)
+    proved require kept_hosts
   }
 }

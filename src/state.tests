@@ -1,9 +1,16 @@
 // These tests break each rule in `State.rules` on purpose. The mutations never do, so nothing else
-// would notice if a rule were weakened or removed. The same works for a rule that you add.
+// would notice if a rule were weakened or removed.
+import ./hotel { Player }
 
-// Returns whether the rules let `user_id` make this edit.
+fn anns_hotel() -> Hotel {
+  players = ["ann", "bo"].map(id => Player { id, name: id })
+  Hotel { name: "The Ritz", host_id: "ann", pace: :brisk, opened: Moment.epoch(), players }
+}
+
+// Returns whether the rules let `user_id` make this edit, while Ann and Bo wait in Ann's hotel.
 fn is_allowed(user_id: Str, role: Int = 0, make_edit: fn(edit State)) -> Bool {
-  before = State {}
+  var before = State {}
+  before.hotels.insert("ritz", anns_hotel())
   var after = copy before, tx = saved_state.fake_tx(user_id, Moment.epoch(), role)
   make_edit(edit after)
   saved_state.run_rules(before, after, edit tx)
@@ -14,4 +21,11 @@ test "only staff can set someone else's name" {
   expect is_allowed("ann", current => current.names.put("ann", "Ann"))
   expect not is_allowed("bo", current => current.names.put("ann", "Ann"))
   expect is_allowed("bo", Role.staff.rank(), current => current.names.put("ann", "Ann"))
+}
+
+test "only its one host opens or closes a hotel" {
+  user = each("ann", "bo")
+  expect is_allowed(user, db => db.hotels.put("savoy", anns_hotel())) == (user == "ann")
+  expect is_allowed(user, db => db.hotels.remove("ritz")) == (user == "ann")
+  expect not is_allowed(user, db => db.hotels.put("ritz", Hotel { ..anns_hotel(), host_id: "bo" }))
 }

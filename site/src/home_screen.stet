@@ -1,4 +1,7 @@
 // The first screen has the player's hotels, and the ways into another.
+import calls
+import router
+import ../../share/codes
 import ../../share/house_rules { Pace }
 import ../../src/hotels { Listing }
 import ./layout { Field, MemberLayout }
@@ -15,7 +18,7 @@ view HomeScreen() at "/" in MemberLayout {
         }
         for listing in @listings { <ListingCard listing={listing}/> }
       </div>
-      <div class="stack"><OpenForm/></div>
+      <div class="stack"><OpenForm/><CodeForm/></div>
     </div>
   </main>
 }
@@ -30,7 +33,13 @@ view ListingCard(listing: Listing) {
 }
 
 view OpenForm() {
-  <form class="card" on.submit={_ = await Server.hotels.open(form)}>
+  <form
+    class="card"
+    on.submit={
+      code = await Server.hotels.open(form)
+      router.push("/hotels/{code}")
+    }
+  >
     <h2>"Open a hotel"</h2>
     <Field label="Hotel name" name="name" value="The Grand Hilbert" required autocomplete="off"/>
     <label>
@@ -40,5 +49,19 @@ view OpenForm() {
       </select>
     </label>
     <button class="primary">"Open the doors"</button>
+  </form>
+}
+
+view CodeForm() {
+  fn find(code: Text) {
+    tidied = codes.from_typed(code)
+      else fail calls.invalid("A code has {codes.length} letters and digits.", field: "code")
+    router.push("/hotels/{tidied}")
+  }
+
+  <form class="card" on.submit={find(form)}>
+    <h2>"Join a friend"</h2>
+    <Field label="Hotel code" name="code" required autocomplete="off" spellcheck="false"/>
+    <button>"Find the hotel"</button>
   </form>
 }

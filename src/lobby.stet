@@ -1,0 +1,45 @@
+// Taking a seat and giving it up, before the deal.
+import calls
+import server/backend { Tx, User }
+import ../share/house_rules { max_players }
+import ./access
+import ./account
+import ./hotel { Hotel, Player }
+import ./state { State }
+
+export mutation join(_user: User, edit db: State, edit tx: Tx, code: Text) {
+  var hotel = access.invitation(db, code)
+  if hotel.has_player(tx.user_id) { return }
+  add_player(edit hotel, Player { id: tx.user_id, name: account.name_of(db, tx.user_id) })
+  db.hotels.put(code, hotel)
+}
+
+export mutation leave(_user: User, edit db: State, edit tx: Tx, code: Text) {
+  var hotel = access.as_player(db, tx.user_id, code).hotel
+  remove_player(edit hotel, tx.user_id)
+  db.hotels.put(code, hotel)
+}
+
+export mutation remove(_user: User, edit db: State, edit tx: Tx, code: Text, player_id: Text) {
+  var hotel = access.as_host(db, tx.user_id, code)
+  remove_player(edit hotel, player_id)
+  db.hotels.put(code, hotel)
+}
+
+export mutation close(_user: User, edit db: State, edit tx: Tx, code: Text) {
+  _ = access.as_host(db, tx.user_id, code)
+  db.hotels.remove(code)
+}
+
+fn add_player(edit hotel: Hotel, player: Player) {
+  if hotel.players.size >= max_players { fail calls.invalid("Every seat is taken.") }
+  hotel.players.push(player)
+}
+
+fn remove_player(edit hotel: Hotel, id: Str) {
+  if id == hotel.host_id {
+    fail calls.invalid("The host can't leave, but can close the hotel.")
+  }
+
+  hotel.players.retain(player => player.id != id)
+}

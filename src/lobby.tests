@@ -1,0 +1,99 @@
+import tasks
+import test_tabs { css, open_tab }
+import server/scenarios { TestClient, becomes_true, wait }
+import ./account { join_by_form, joined }
+import ./hotel_view { HotelView }
+import ./hotels
+import ./main { play }
+
+with scenarios
+
+// The first of these opens a hotel, and the rest take seats in order. Returns its code.
+pub fn gather(people: [TestClient], name: Str = "The Ritz") -> Text {
+  code = people[0].send(Server.hotels.open(name, :brisk))
+  for friend in people[1..] { friend.send(Server.lobby.join(code)) }
+  code
+}
+
+pub fn seen_by(person: TestClient, code: Str) -> HotelView {
+  person.send(Server.hotel_view.get(code))
+}
+
+fn names(person: TestClient, code: Str) -> List<Text> {
+  seen_by(person, code).players.map(player => player.name)
+}
+
+test "joining twice takes one seat, and leaving gives it up" {
+  play(() => {
+    (ann, bo, cy) = (joined("ann"), joined("bo"), joined("cy"))
+    code = gather([ann, bo, bo, cy])
+    expect names(ann, code) == ["ann", "bo", "cy"]
+    bo.send(Server.lobby.leave(code))
+    expect names(ann, code) == ["ann", "cy"] and bo.send(Server.hotels.mine()).is_empty()
+    expect ann.send(Server.lobby.leave(code)) fails e and e.message.contains("The host can't leave")
+  })
+}
+
+test "seven friends race for five seats, and exactly five get one" {
+  play(() => {
+    ann = joined("ann")
+    code = gather([ann])
+    friends = ["bo", "cy", "di", "ed", "flo", "gus", "hal"].map(name => joined(name))
+    replies = tasks.map_index(friends.size, i => friends[i].post_call(Server.lobby.join(code)))
+    expect replies.count(reply => reply.contains("Every seat is taken.")) == 2
+    expect names(ann, code).size == 6
+  })
+}
+
+test "only the host can remove a player or close the hotel" {
+  play(() => {
+    (ann, bo, cy) = (joined("ann"), joined("bo"), joined("cy"))
+    code = gather([ann, bo, cy])
+    removal = Server.lobby.remove(code, seen_by(ann, code).players[2].id)
+    for other in [bo, joined("mal")] {
+      expect other.send(removal) fails e and e.kind is :forbidden
+      expect other.send(Server.lobby.close(code)) fails e and e.kind is :forbidden
+    }
+
+    expect names(ann, code) == ["ann", "bo", "cy"]
+  })
+}
+
+test "a newcomer follows the host's link, signs up and takes a seat" with test_tabs {
+  play(() => {
+    ann = joined("ann")
+    address = "/hotels/{gather([ann])}"
+    (host, friend) = (ann.open_tab(address), open_tab(address, browser: "phone"))
+    host.click("Copy the link")
+    expect host.copied() is some(link) and link.starts_with("http") and link.ends_with(address)
+
+    join_by_form(friend, "bo")
+    friend.click("Take a seat")
+    expect friend.is_visible("Waiting for the host to deal.")
+    expect becomes_true(2s, () => host.texts(css("li strong")) == ["ann", "bo"])
+    expect host.is_visible("Players (2 of 6)")
+
+    wait(1s)
+    host.click("Remove bo")
+    expect becomes_true(2s, () => friend.is_visible("Take a seat"))
+  })
+}
+
+test "a friend finds a hotel by its code, until the host closes it" with test_tabs {
+  play(() => {
+    ann = joined("ann")
+    (host, friend) = (ann.open_tab("/hotels/{gather([ann])}"), joined("bo").open_tab("/"))
+    friend.type("Hotel code", "ritz")
+    friend.click("Find the hotel")
+    expect friend.is_visible("A code has 10 letters and digits.")
+    friend.type("Hotel code", host.texts(css(".code"))[0].lower_ascii())
+    friend.click("Find the hotel")
+    expect friend.is_visible("Take a seat")
+
+    host.click("Close the hotel")
+    host.click("Close it")
+    expect host.address() == "/"
+    gone = "No hotel has that code. It may have been closed."
+    expect becomes_true(2s, () => friend.is_visible(gone))
+  })
+}
