@@ -8,7 +8,19 @@ pub data Guest { key arrived: Int, seat: Seat, room: Room }
 
 pub spec fn are_apart(guests: [Guest]) -> Bool {
   every i in 0..guests.size {
+    every j in 0..i { guests[i].room != guests[j].room }
+  }
+}
+
+pub proof fn apart_by_number(guests: [Guest]) {
+  claim are_apart(guests) == every i in 0..guests.size {
     every j in 0..i { guests[i].room.value() != guests[j].room.value() }
+  }
+
+  prove every a in guests {
+    every b in guests { (a.room == b.room) == (a.room.value() == b.room.value()) }
+  } by {
+    a.room.equals_by_value(b.room)
   }
 }
 
@@ -27,7 +39,10 @@ pub fn Guest.moved_by(self, card: Card) -> Guest { Guest { ..self, room: card.mo
 pub fn move_all(guests: [Guest], card: Card) -> List<Guest> {
   claim if are_apart(guests) { are_apart(result) }
 
-  guests.map(guest => guest.moved_by(card))
+  moved = guests.map(guest => guest.moved_by(card))
+  proof apart_by_number(guests)
+  proof apart_by_number(moved)
+  moved
 }
 
 // The empty rooms below ten.

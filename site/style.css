@@ -3,8 +3,7 @@
 /* It's always night at the hotel: brass fittings against a deep blue sky. */
 @palette { color: #e8b954; gray: cool }
 
-:root, .night {
-  color-scheme: dark;
+.dark {
   --background: #0e1428;
   --card: #171f3a;
   --popover: #1c2545;

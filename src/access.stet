@@ -1,14 +1,16 @@
 // Who may see and do what. Queries and mutations get their rows from these functions, and don't
 // test the user themselves.
 import calls
+import server/private_rows
 import ../share/house_rules { Seat }
+import ./hand { Hand }
 import ./hotel { Hotel }
 import ./state { State }
 
 // The hotels in which the user has a seat, with their codes, newest first.
 pub fn hotels_of(db: State, user_id: Str) -> List<(Text, Hotel)> {
   found = db.hotels.all_with_key(it => it.player, user_id).to_list()
-  found.sorted_by(((_, hotel)) => hotel.opened).reversed()
+  found.sorted_by(((_, hotel)) => hotel.changed).reversed()
 }
 
 // Whoever has a hotel's code has been invited. They may see who is there, and ask for a seat.
@@ -28,4 +30,12 @@ pub fn as_host(db: State, user_id: Str, code: Str) -> Hotel {
   hotel = as_player(db, user_id, code).hotel
   if hotel.host_id != user_id { fail calls.forbidden("Only the host can do that.") }
   hotel
+}
+
+// Returns none if they haven't been dealt into this hotel's game.
+pub fn own_hand(db: State, player_id: Str, code: Str) -> Hand? {
+  claim if result is not none { db.hands.row((code, player_id))?.owner == player_id }
+
+  stored = try db.hands.get((code, player_id))
+  copy try stored.read(private_rows.read_as(player_id))
 }

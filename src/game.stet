@@ -1,5 +1,6 @@
 // The rules of play. A Game has only what every player may see, so a turn is told the lucky
 // numbers.
+import server/store
 import ../share/cards { Card }
 import ../share/guests { are_apart, Guest, move_all, unused, vacancies }
 import ../share/house_rules {
@@ -17,7 +18,10 @@ pub type Game {
   pub readonly checked_out: List<Guest> = [],  // Each has the room that they left from.
 }
   // No two guests ever share a room.
+  // allow(slow-guard): each turn adds one guest at most, so max_turns limits them.
   claim are_apart(@guests)
+
+pub Game is store.Row
 
 // `room` is for the new guest. It's none if the card leaves no room below ten empty.
 pub data Move { card: Card, room: CheckInRoom? }

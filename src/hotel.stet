@@ -1,5 +1,6 @@
 // A hotel is where a group of friends plays one game. All of its players may see all of this.
 import ../share/house_rules { max_players, Pace, Seat }
+import ./game { Game }
 
 pub type HotelName = Text
   where not it.is_blank() and it.char_count() <= 40, "Enter a name of up to 40 characters."
@@ -8,8 +9,14 @@ pub type HotelName = Text
 pub data Player { id: Text, name: Text }
 
 // A player's place in `players` is their seat, which is also the order of play.
-pub data Hotel { name: HotelName, host_id: Text, pace: Pace, opened: Moment, players: List<Player> }
-  where players.size <= max_players
+pub data Hotel {
+  name: HotelName,
+  host_id: Text,
+  pace: Pace,
+  players: List<Player>,
+  game: Game? = none,  // It's none until the deal.
+  changed: Moment,     // When it was opened, or after the deal, when this turn began.
+} where players.size <= max_players
 
 pub fn Hotel.seat_of(self, player_id: Str) -> Seat? {
   claim match result {

@@ -1,13 +1,26 @@
 // What one person is shown of a hotel.
 import server/backend { User }
-import ../share/house_rules { Pace, Seat }
+import ../share/cards { Card }
+import ../share/guests { Guest }
+import ../share/house_rules { LuckyNumber, Pace, Seat }
 import ./access
+import ./hand { Hand }
 import ./hotel { Hotel }
 import ./state { State }
 
 pub data PlayerView { key id: Text, seat: Seat, name: Text, is_host: Bool }
 
-// `my_seat` is none for someone who only has the code.
+pub data GameView {
+  turn: Int,
+  current: Seat,
+  guests: List<Guest>,
+  checked_out: List<Guest>,
+  my_seat: Seat,
+  my_lucky: List<LuckyNumber>,
+  my_cards: List<Card>,
+}
+
+// `my_seat` and `game` are none for someone who only has the code.
 pub data HotelView {
   code: Text,
   name: Text,
@@ -15,6 +28,8 @@ pub data HotelView {
   players: List<PlayerView>,
   my_seat: Seat?,
   is_hosting: Bool,
+  is_dealt: Bool,
+  game: GameView?,
 }
 
 export query get(user: User, db: State, code: Text) -> HotelView {
@@ -26,6 +41,8 @@ export query get(user: User, db: State, code: Text) -> HotelView {
     players: players_of(hotel),
     my_seat: hotel.seat_of(user.id),
     is_hosting: hotel.host_id == user.id,
+    is_dealt: hotel.game is not none,
+    game: game_of(hotel, user.id, access.own_hand(db, user.id, code)),
   }
 }
 
@@ -37,4 +54,17 @@ fn players_of(hotel: Hotel) -> List<PlayerView> {
   }
 
   players
+}
+
+fn game_of(hotel: Hotel, user_id: Str, own_hand: Hand?) -> GameView? {
+  (game, hand) = (try hotel.game, try own_hand)
+  GameView {
+    turn: game.turn,
+    current: game.current,
+    guests: game.guests,
+    checked_out: game.checked_out,
+    my_seat: try hotel.seat_of(user_id),
+    my_lucky: hand.lucky.list(),
+    my_cards: hand.cards(),
+  }
 }

@@ -34,7 +34,7 @@ Opening is backend.Change {
       name: @name,
       host_id: tx.user_id,
       pace: @pace,
-      opened: tx.now,
+      changed: tx.now,
       players: [host],
     })
 

@@ -27,19 +27,25 @@ export mutation remove(_user: User, edit db: State, edit tx: Tx, code: Text, pla
 }
 
 export mutation close(_user: User, edit db: State, edit tx: Tx, code: Text) {
-  _ = access.as_host(db, tx.user_id, code)
+  check_not_dealt(access.as_host(db, tx.user_id, code))
   db.hotels.remove(code)
 }
 
 fn add_player(edit hotel: Hotel, player: Player) {
+  check_not_dealt(hotel)
   if hotel.players.size >= max_players { fail calls.invalid("Every seat is taken.") }
   hotel.players.push(player)
 }
 
 fn remove_player(edit hotel: Hotel, id: Str) {
+  check_not_dealt(hotel)
   if id == hotel.host_id {
     fail calls.invalid("The host can't leave, but can close the hotel.")
   }
 
   hotel.players.retain(player => player.id != id)
+}
+
+pub fn check_not_dealt(hotel: Hotel) {
+  if hotel.game is not none { fail calls.invalid("This game has already begun.") }
 }

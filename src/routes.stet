@@ -3,6 +3,7 @@ import server/backend
 import server/http
 import ./account
 import ./account_mail
+import ./dealing
 import ./hotel_view
 import ./hotels
 import ./lobby
@@ -20,6 +21,7 @@ pub fn config() -> http.Config {
 // A file's add_routes serves its queries and mutations.
 pub fn add(edit router: backend.Router) {
   account.add_routes(edit router)
+  dealing.add_routes(edit router)
   hotel_view.add_routes(edit router)
   hotels.add_routes(edit router)
   lobby.add_routes(edit router)

@@ -1,8 +1,10 @@
 // What the server saves, and the rules that it follows. Rows are held in memory, and each change is
 // synced to a log on disk before the reply is sent.
 import server/members
+import server/private_rows { Private }
 import server/saved_state
 import server/store
+import ./hand { Hand }
 import ./hotel { Hotel }
 import ./roles { Role }
 
@@ -22,6 +24,7 @@ pub type State {
   // By user id. Show these to others, and not email addresses.
   pub names: store.Table<Text, UserName> = store.Table(),
   pub hotels: store.Table<Text, Hotel, store.InMemory, HotelIndexes> = store.Table(),  // by code
+  pub hands: store.Table<(Text, Text), Private<Hand>> = store.Table(),  // by code and player id
 }
 
 pub State is store.Tables
@@ -48,7 +51,7 @@ pub State is saved_state.Stored {
   // nothing is saved. To add a rule, copy one of these, and test it in state.tests.
   fn rules(before: State, after: State, edit tx: saved_state.Tx) {
     // A new table won't compile until it's listed here. Give it a rule, or write `name: _`.
-    State { names, hotels } = after
+    State { names, hotels, hands: _ } = after
 
     only_own_name = names.all_changes(before.names, (member_id, _, _) => member_id == tx.user_id)
     tx.guard_rule(
@@ -64,5 +67,13 @@ pub State is saved_state.Stored {
 
     kept_hosts = tx.keeps_rule("only its one host opens or closes a hotel", is_hosts_doing)
     proved require kept_hosts
+
+    is_dealt_once = hotels.all_changes(before.hotels, (_, was, now) => {
+      if was?.game is none { return now?.game is none or now?.host_id == tx.user_id }
+      now?.game is not none and now?.players == was?.players
+    })
+
+    kept_deal = tx.keeps_rule("only the host deals, and that fixes the seats", is_dealt_once)
+    proved require kept_deal
   }
 }

@@ -12,7 +12,7 @@ pub view Layout(children: view()) {
   if Server.session_ended { <SignInAgain/> }
 
   // An invisible screen keeps its typing and its scroll position.
-  <div class="dark night" class.signed-out={Server.session_ended}>
+  <div class="night" class.signed-out={Server.session_ended}>
     children()
     <dialog.ConfirmDialog/>
     <toasts.ToastList/>

@@ -5,7 +5,8 @@ import router
 import widgets/dialog
 import widgets/toasts
 import ../../share/codes
-import ../../share/house_rules { max_players }
+import ../../share/house_rules { max_players, min_players }
+import ../../src/dealing
 import ../../src/hotel_view { HotelView, PlayerView }
 import ../../src/lobby
 import ./tokens { animal, Token }
@@ -34,6 +35,10 @@ pub view Lobby(hotel: HotelView) {
             "Give up my seat"
           </button>
         </div>
+      } else if hotel.is_dealt {
+        <p class="alert">
+          "This game has already begun. Ask the host to invite you to the next one."
+        </p>
       } else if hotel.players.size >= max_players {
         <p class="alert">"Every seat is taken."</p>
       } else {
@@ -104,6 +109,13 @@ view HostButtons(hotel: HotelView) {
   }
 
   <div class="row">
+    <button
+      class="primary"
+      disabled={hotel.players.size < min_players}
+      on.click={await Server.dealing.deal(hotel.code)}
+    >
+      "Deal the lucky numbers"
+    </button>
     <button class="ghost end" on.click={close()}>"Close the hotel"</button>
   </div>
 }

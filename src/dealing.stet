@@ -1,0 +1,39 @@
+// The host starts the game by dealing everyone a hand.
+import calls
+import server/backend { After, Tx, User }
+import server/private_rows { Private }
+import ../share/house_rules { max_players }
+import ./access
+import ./game { Game, PlayerCount }
+import ./hand { Hand, random_hand }
+import ./lobby
+import ./state { State }
+
+// Every number of players divides this, so each of them is as likely to go first.
+const lots = 60
+
+// This draws enough for a full hotel, since only the transaction knows who has a seat.
+export mutation deal(_user: User, code: Text) -> After<Deal, ()> {
+  var hands = List<Hand>()
+  for _ in 0..max_players { hands.push(random_hand()) }
+  After(Deal { code, hands, lot: Random.below(lots) })
+}
+
+data Deal { code: Text, hands: List<Hand>, lot: Size }
+
+Deal is backend.Change {
+  fn save(self, _user: User, edit db: State, edit tx: Tx) {
+    var hotel = access.as_host(db, tx.user_id, @code)
+    lobby.check_not_dealt(hotel)
+    count = PlayerCount.of(hotel.players.size)
+      else fail calls.invalid("You need at least one other player.")
+
+    for seat, player in hotel.players {
+      db.hands.insert((@code, player.id), Private(player.id, @hands[seat]))
+    }
+
+    hotel.game = Game(count, first: @lot % count)
+    hotel.changed = tx.now
+    db.hotels.put(@code, hotel)
+  }
+}

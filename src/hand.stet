@@ -1,0 +1,26 @@
+// What one player is dealt, which nobody else may see.
+import ../share/cards { Card }
+import ../share/house_rules { highest_lucky, lowest_lucky, LuckyNumber }
+
+const cards_held = 3
+
+// Each player has their own deck, and holds the cards at its top.
+pub data Hand { lucky: [LuckyNumber; 3], deck: List<Card> }
+  where lucky[0] != lucky[1] and lucky[0] != lucky[2] and lucky[1] != lucky[2]
+
+pub fn Hand.cards(self) -> List<Card> { @deck.first_items(cards_held).list() }
+
+// Each hand is drawn by itself, so one's own numbers say nothing about anyone else's.
+pub fn random_hand() -> Hand {
+  var numbers = List<LuckyNumber>()
+  for number in lowest_lucky..=highest_lucky { numbers.push(number) }
+  drawn = shuffled(numbers)[..3].sorted()
+  Hand { lucky: [drawn[0], drawn[1], drawn[2]], deck: shuffled(Card.all) }
+}
+
+// The shuffle in the module `random` can be predicted from what it has dealt.
+fn shuffled<T: Copy>(items: [T]) -> List<T> {
+  var mixed = List<T>()
+  for item in items { mixed.insert(Random.below(mixed.size + 1), item) }
+  mixed
+}
