@@ -3,6 +3,7 @@
 import calls
 import server/private_rows
 import ../share/house_rules { Seat }
+import ./game { Game }
 import ./hand { Hand }
 import ./hotel { Hotel }
 import ./state { State }
@@ -30,6 +31,16 @@ pub fn as_host(db: State, user_id: Str, code: Str) -> Hotel {
   hotel = as_player(db, user_id, code).hotel
   if hotel.host_id != user_id { fail calls.forbidden("Only the host can do that.") }
   hotel
+}
+
+pub data Playing { hotel: Hotel, game: Game, seat: Seat }
+
+// For what can only be done while a game is being played.
+pub fn in_game(db: State, player_id: Str, code: Str) -> Playing {
+  Seated { hotel, seat } = as_player(db, player_id, code)
+  game = hotel.game else fail calls.invalid("The host hasn't dealt yet.")
+  if game.is_over() { fail calls.invalid("This game is over.") }
+  Playing { hotel, game, seat }
 }
 
 // Returns none if they haven't been dealt into this hotel's game.

@@ -2,9 +2,11 @@ import server/access_test { Customer }
 import server/scenarios { TestClient, anonymous }
 import server/two_worlds
 import ./account { joined, signed_in }
+import ./dealing { game_seen_by, start_game }
 import ./lobby { gather, seen_by }
 import ./main { play }
 import ./people { invited }
+import ./turns { plain_move }
 
 // This fails if a user can see or change what's another's, or use what's only for staff. It finds
 // each export by itself, so keep it when you replace the example. If the app is meant to share
@@ -48,8 +50,10 @@ fn set_up_users(name: Str) -> Customer {
   expect signed_out.post("/_calls/sign_out", "").status() == 204
   ((clerk, _), (leaver, leaver_id)) =
     (invited("clerk-{name}", :staff), invited("left-{name}", :staff))
+  admin.send(Server.people.invite("new-{name}", "new-{name}@example.com", :member))
   friend = joined("friend-{name}")
   use_a_lobby(user, friend, name)
+  play_a_turn(user, friend, name)
   Customer {
     people: [user, friend],
     staff: [copy admin, copy clerk],  // They may see every user's data.
@@ -65,4 +69,10 @@ fn use_a_lobby(host: TestClient, friend: TestClient, name: Str) {
   friend.send(Server.lobby.join(code))
   host.send(Server.lobby.remove(code, seen_by(host, code).players[1].id))
   friend.send(Server.lobby.join(code))
+}
+
+fn play_a_turn(host: TestClient, friend: TestClient, name: Str) {
+  code = start_game([host, friend], name)
+  first = if game_seen_by(host, code).current == 0 { host } else { friend }
+  first.send(plain_move(first, code))
 }

@@ -38,6 +38,10 @@ pub fn Game.has_won(self, seat: Int) -> Bool {
   @checked_out.count(guest => guest.seat == seat) >= checkouts_to_win
 }
 
+pub fn Game.seats(self) -> List<Seat> { List.filled_by(@player_count, seat => Seat(seat)) }
+
+pub fn Game.winners(self) -> List<Seat> { @seats().filter(seat => @has_won(seat)) }
+
 pub fn Game.is_over(self) -> Bool {
   @checked_out.any(guest => @has_won(guest.seat)) or @turn > max_turns
 }

@@ -10,6 +10,17 @@ pub data Hand { lucky: [LuckyNumber; 3], deck: List<Card> }
 
 pub fn Hand.cards(self) -> List<Card> { @deck.first_items(cards_held).list() }
 
+// Puts the card at the bottom of the deck, which draws the next. Returns false if it isn't held.
+pub fn Hand.play(edit self, card: Card) -> Bool {
+  claim result == any i in 0..3 { (old @deck).get(i) == card }
+  claim @lucky == old @lucky and is_permutation(@deck, old @deck)
+
+  position = @cards().find(card) else return false
+  played = @deck.remove(position)
+  @deck.push(played)
+  true
+}
+
 // Each hand is drawn by itself, so one's own numbers say nothing about anyone else's.
 pub fn random_hand() -> Hand {
   var numbers = List<LuckyNumber>()

@@ -6,6 +6,7 @@ import ../share/house_rules { LuckyNumber, Pace, Seat }
 import ./access
 import ./hand { Hand }
 import ./hotel { Hotel }
+import ./logbook { Entry }
 import ./state { State }
 
 pub data PlayerView { key id: Text, seat: Seat, name: Text, is_host: Bool }
@@ -15,6 +16,9 @@ pub data GameView {
   current: Seat,
   guests: List<Guest>,
   checked_out: List<Guest>,
+  is_over: Bool,
+  winners: List<Seat>,
+  logbook: List<Entry>,
   my_seat: Seat,
   my_lucky: List<LuckyNumber>,
   my_cards: List<Card>,
@@ -42,7 +46,7 @@ export query get(user: User, db: State, code: Text) -> HotelView {
     my_seat: hotel.seat_of(user.id),
     is_hosting: hotel.host_id == user.id,
     is_dealt: hotel.game is not none,
-    game: game_of(hotel, user.id, access.own_hand(db, user.id, code)),
+    game: game_of(hotel, user.id, access.own_hand(db, user.id, code), logbook.newest(db, code)),
   }
 }
 
@@ -56,13 +60,16 @@ fn players_of(hotel: Hotel) -> List<PlayerView> {
   players
 }
 
-fn game_of(hotel: Hotel, user_id: Str, own_hand: Hand?) -> GameView? {
+fn game_of(hotel: Hotel, user_id: Str, own_hand: Hand?, entries: [Entry]) -> GameView? {
   (game, hand) = (try hotel.game, try own_hand)
   GameView {
     turn: game.turn,
     current: game.current,
     guests: game.guests,
     checked_out: game.checked_out,
+    is_over: game.is_over(),
+    winners: game.winners(),
+    logbook: entries,
     my_seat: try hotel.seat_of(user_id),
     my_lucky: hand.lucky.list(),
     my_cards: hand.cards(),

@@ -13,12 +13,17 @@ import server/http
 import server/private_rows
 import server/saved_state
 import ./access
+import ./hotel_view
 import ./people
 import ./routes
 import ./state { database }
+import ./turns
 
 // No other code can look inside a saved hand.
-claim never uses private_rows.read_as except [access.own_hand]
+claim never uses private_rows.read_as except [access.own_hand, state.State.rules]
+
+// And only these can ask for one. The first shows a player their own.
+claim never uses access.own_hand except [hotel_view.get, turns.take_turn]
 
 fn main() {
   system.private_file_modes()  // so that this machine's other users can't read what it saves

@@ -6,6 +6,7 @@ import server/saved_state
 import server/store
 import ./hand { Hand }
 import ./hotel { Hotel }
+import ./logbook { Entry }
 import ./roles { Role }
 
 // A form shows the message that follows each `where`.
@@ -25,6 +26,7 @@ pub type State {
   pub names: store.Table<Text, UserName> = store.Table(),
   pub hotels: store.Table<Text, Hotel, store.InMemory, HotelIndexes> = store.Table(),  // by code
   pub hands: store.Table<(Text, Text), Private<Hand>> = store.Table(),  // by code and player id
+  pub logbook: store.Table<(Text, Int), Entry> = store.Table(),  // by code and number
 }
 
 pub State is store.Tables
@@ -51,7 +53,7 @@ pub State is saved_state.Stored {
   // nothing is saved. To add a rule, copy one of these, and test it in state.tests.
   fn rules(before: State, after: State, edit tx: saved_state.Tx) {
     // A new table won't compile until it's listed here. Give it a rule, or write `name: _`.
-    State { names, hotels, hands: _ } = after
+    State { names, hotels, hands, logbook } = after
 
     only_own_name = names.all_changes(before.names, (member_id, _, _) => member_id == tx.user_id)
     tx.guard_rule(
@@ -75,5 +77,34 @@ pub State is saved_state.Stored {
 
     kept_deal = tx.keeps_rule("only the host deals, and that fixes the seats", is_dealt_once)
     proved require kept_deal
+
+    is_in_turn = hotels.all_changes(before.hotels, (_, was, now) => {
+      (some(hotel), some(earlier), some(later)) = (was, was?.game, now?.game) else return true
+      (later.guests == earlier.guests and later.checked_out == earlier.checked_out)
+        or hotel.players.get(earlier.current)?.id == tx.user_id
+    })
+
+    kept_turns = tx.keeps_rule("only the player whose turn it is moves the guests", is_in_turn)
+    proved require kept_turns
+
+    stays_over = hotels.all_changes(before.hotels, (_, was, now) => {
+      was?.game?.is_over() != true or now?.game == was?.game
+    })
+
+    kept_results = tx.keeps_rule("a game that's over never changes", stays_over)
+    proved require kept_results
+
+    only_grows = logbook.all_old_rows(before.logbook, _ => false)
+    kept_logbook = tx.keeps_rule("the record of a turn is never changed", only_grows)
+    proved require kept_logbook
+
+    keeps_its_luck = hands.all_changes(before.hands, (_, was, now) => {
+      earlier = was else return true
+      reader = private_rows.read_as(earlier.owner)
+      now?.read(reader)?.lucky == earlier.read(reader)?.lucky
+    })
+
+    kept_luck = tx.keeps_rule("nobody's lucky numbers ever change", keeps_its_luck)
+    proved require kept_luck
   }
 }

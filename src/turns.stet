@@ -1,0 +1,56 @@
+// Playing a turn.
+import calls
+import server/backend { Tx, User }
+import server/private_rows { Private }
+import ../share/cards { Card }
+import ../share/house_rules { CheckInRoom, LuckyNumber }
+import ./access
+import ./game { Move }
+import ./hotel { Hotel }
+import ./logbook
+import ./state { State }
+
+// `turn` is the one that the player was looking at, so a screen that's behind can't play.
+export mutation play(
+  _user: User,
+  edit db: State,
+  edit tx: Tx,
+  code: Text,
+  turn: Int,
+  card: Card,
+  room: CheckInRoom?,
+) {
+  take_turn(edit db, tx.user_id, code, turn, Move { card, room }, tx.now)
+}
+
+// This is the only code that acts on everyone's lucky numbers. It returns nothing, and all that it
+// saves of them is who checked out.
+pub fn take_turn(edit db: State, player_id: Str, code: Str, turn: Int, move: Move, now: Moment) {
+  playing = access.in_game(db, player_id, code)
+  var game = copy playing.game
+  if game.turn != turn {
+    fail calls.invalid("The game has moved on. Take another look.")
+  }
+
+  if game.current != playing.seat { fail calls.forbidden("It isn't your turn.") }
+
+  var hand = access.own_hand(db, player_id, code) else panic("every player is dealt a hand")
+  if not hand.play(move.card) { fail calls.invalid("You don't hold that card.") }
+  checked_out = game.play(move, lucky_numbers(db, code, playing.hotel)) catch illegal {
+    fail calls.invalid(match illegal {
+      :room_taken => "That card moves someone into that room. Choose an empty one."
+      :room_needed => "Choose an empty room below ten for your new guest."
+    })
+  }
+
+  db.hands.put((code, player_id), Private(player_id, hand))
+  db.hotels.put(code, Hotel { ..playing.hotel, game, changed: now })
+  logbook.add(edit db, code, playing.seat, :played(move.card, move.room, checked_out))
+}
+
+fn lucky_numbers(db: State, code: Str, hotel: Hotel) -> List<List<LuckyNumber>> {
+  hotel.players.map(player => {
+    hand = access.own_hand(db, player.id, code) else panic("every player is dealt a hand")
+    hand.lucky.list()
+  })
+}
