@@ -20,3 +20,17 @@ pub fn place_in_block(room: Room, size: Int) -> Int {
   division = room.sub_int(1).div_rem_floor(big.Integer.from_int(size)) else never
   division.remainder.to_int() else never
 }
+
+pub fn with_commas(room: Room) -> Text {
+  digits = room.decimal()
+  var grouped = ""
+  for i, digit in digits.bytes {
+    if i > 0 and (digits.size - i) % 3 == 0 { grouped.add(",") }
+    grouped.push_char(Char(digit))
+  }
+
+  grouped
+}
+
+expect with_commas(numbered(999)) == "999"
+expect with_commas(numbered(10).pow(21)) == "1,000,000,000,000,000,000,000"

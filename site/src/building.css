@@ -1,0 +1,109 @@
+.building {
+  --wall: #6b2f45;
+  --ledge: #8d4a5c;
+  --glass: #1b1533;
+  --token-size: min(2rem, 7.4cqw);
+  container-type: inline-size;
+  direction: ltr;
+  font-variant-numeric: tabular-nums;
+}
+
+.upstairs {
+  --token-size: 1.4rem;
+  position: relative;
+  isolation: isolate;
+  display: grid;
+  align-content: end;
+  justify-items: center;
+  gap: .25rem;
+  min-height: 5rem;
+  padding: .4rem;
+}
+/* The walls go on up, with a hint of more windows. */
+.upstairs::before {
+  content: "";
+  position: absolute;
+  inset: 0;
+  z-index: -1;
+  border-inline: 1.5cqw solid var(--wall);
+  background:
+    linear-gradient(to top, var(--wall) 30%, transparent 0) bottom / 100% 2.5rem,
+    linear-gradient(to right, var(--wall) 14%, var(--glass) 0 86%, var(--wall) 0) left / 10% 100%;
+  mask-image: linear-gradient(to top, #000d, transparent);
+}
+.upstairs p { color: var(--ivory); font: italic .95rem var(--font-heading) }
+.upstairs ul {
+  position: relative;
+  display: flex;
+  flex-wrap: wrap;
+  justify-content: center;
+  gap: .25rem;
+  min-height: 1.8rem;
+  max-height: 8rem;
+  margin: 0;
+  padding: 0;
+  overflow-y: auto;
+}
+.upstairs li {
+  display: flex;
+  align-items: center;
+  gap: .35rem;
+  margin: 0;
+  padding: .2rem .55rem .2rem .2rem;
+  border-radius: .9rem;
+  background: var(--background);
+  font-size: .85rem;
+  font-weight: 600;
+  overflow-wrap: anywhere;
+}
+
+.facade { padding-inline: 1.5cqw; background: linear-gradient(var(--ledge) 3px, var(--wall) 0) top / 100% 20% }
+.windows {
+  position: relative;
+  display: grid;
+  grid-template-columns: repeat(10, minmax(0, 1fr));
+  grid-auto-rows: clamp(3.3rem, 8cqw, 3.9rem);
+}
+.window {
+  display: grid;
+  align-content: start;
+  justify-items: center;
+  gap: .3rem;
+  width: auto;
+  min-height: 0;
+  margin: 7px max(1.5px, 2cqw - 6px) 3px;
+  padding: .25rem 0 0;
+  border-radius: 1.1rem 1.1rem .15rem .15rem;
+  background: var(--glass);
+  color: #b9b2d6;
+  font-size: .8rem;
+  font-weight: 600;
+  line-height: 1;
+  transition: background .6s, color .6s;
+}
+.window.occupied { background: #45385f; color: white }
+.window.lucky { background: var(--brass); color: var(--ink); box-shadow: 0 0 1.1rem #e8b954aa }
+.window.lucky :global(svg) { width: 1.25rem; height: 1.25rem; fill: currentColor }
+
+.figure {
+  position: absolute;
+  display: grid;
+  translate: -50% -20%;
+  filter: drop-shadow(0 1px 2px #000a);
+  pointer-events: none;
+}
+.figure.away, .figure.checked-out { opacity: 0 }
+.figure.checked-out { scale: 2.5 }
+
+.awning {
+  height: 1.1rem;
+  background: repeating-linear-gradient(to right, var(--ivory) 0 2.5%, #b23a52 0 5%);
+  mask: radial-gradient(50% 55% at 50% 40%, #000 96%, transparent) 0 0 / 2.5% 100%,
+    linear-gradient(#000 40%, transparent 0);
+}
+
+@media (prefers-reduced-motion: no-preference) {
+  .figure { transition: left .7s, top .7s, opacity .7s, scale .4s }
+  .figure.checked-out { transition: left .7s, top .7s, opacity .6s 1.2s, scale .6s 1.2s }
+  @starting-style { .figure { scale: 0 } }
+}

@@ -1,0 +1,101 @@
+// A drawing of the hotel. Each room that can be lucky has a window, and the guests beyond those are
+// listed where the walls fade into the sky.
+import icons { Icon }
+import ../../share/guests { Guest }
+import ../../share/house_rules { highest_lucky, LuckyNumber, Seat }
+import ../../share/rooms { per_floor, Room }
+import ./tokens { animal, Token }
+
+const floors = highest_lucky / per_floor
+
+// The middle of a window, in percent from the top left corner of them all.
+data Spot { x: Int, y: Int }
+
+// A room that has no window is just above the top floor, so its guest flies off upward.
+fn spot_of(room: Room) -> Spot {
+  floor = if room.to_int() is some(number) { min((number - 1) / per_floor, floors) } else { floors }
+  door = rooms.place_in_block(room, per_floor)
+  Spot { x: (100 * door + 50) / per_floor, y: 100 - (100 * floor + 50) / floors }
+}
+
+fn is_upstairs(guest: Guest) -> Bool { guest.room.compare(rooms.numbered(highest_lucky)) > 0 }
+
+pub view Building(
+  guests: List<Guest>,
+  checked_out: List<Guest> = [],
+  lucky: List<LuckyNumber> = [],
+) {
+  // A guest keeps their place in this list as they move or check out, so that they slide there.
+  live everyone = (guests + checked_out).sorted_by(guest => guest.arrived)
+
+  <div class="building" role="group" aria-label="The hotel">
+    <Upstairs guests={guests.filter(is_upstairs)}/>
+    <div class="facade">
+      <div class="windows">
+        for floor in reverse 0..floors {
+          for door in 1..=per_floor {
+            number = floor * per_floor + door
+            <RoomWindow
+              number={number}
+              owner={guests.first_where(guest => guest.is_in(number))?.seat}
+              is_lucky={lucky.any(it => it == number)}
+            />
+          }
+        }
+        for guest in @everyone {
+          <Figure guest={guest} has_left={checked_out.has(guest)}/>
+        }
+      </div>
+    </div>
+    <div class="awning"></div>
+  </div>
+}
+
+view RoomWindow(number: Int, owner: Seat?, is_lucky: Bool) {
+  live occupant = if owner is some(seat) { "a {animal(seat)}" } else { "empty" }
+
+  <div
+    class="window"
+    class.occupied={owner is not none}
+    class.lucky={is_lucky}
+    role="img"
+    aria-label="{if is_lucky { "Lucky room" } else { "Room" }} {number}: {@occupant}"
+  >
+    "{number}"
+    if is_lucky { <Icon name={icons.star}/> }
+  </div>
+}
+
+view Figure(guest: Guest, has_left: Bool) {
+  live spot = spot_of(guest.room)
+
+  <div
+    class="figure"
+    class.away={is_upstairs(guest)}
+    class.checked-out={has_left}
+    style.left="{@spot.x}%"
+    style.top="{@spot.y}%"
+  >
+    <Token seat={guest.seat}/>
+  </div>
+}
+
+view Upstairs(guests: List<Guest>) {
+  <div class="upstairs">
+    <p>"Rooms {highest_lucky + 1} to ∞"</p>
+    <ul aria-label="Guests upstairs">
+      for guest in by_room(guests) {
+        <li>
+          <Token seat={guest.seat}/>
+          <span class="sr-only">"A {animal(guest.seat)} in room "</span>
+          <span class="room-number">{rooms.with_commas(guest.room)}</span>
+        </li>
+      }
+    </ul>
+  </div>
+}
+
+fn by_room(take guests: List<Guest>) -> List<Guest> {
+  guests.sort_with((a, b) => a.room.compare(b.room) < 0)
+  guests
+}

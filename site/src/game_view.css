@@ -1,0 +1,18 @@
+.game {
+  display: grid;
+  grid-template-columns: minmax(0, 1fr) 20rem;
+  gap: 1.5rem 2rem;
+  align-items: start;
+  max-width: 76rem;
+  margin-inline: auto;
+  padding: 0 1rem 1.5rem;
+}
+.game > .stack { --gap: .75rem }
+
+header { display: flex; flex-wrap: wrap; align-items: center; justify-content: space-between; gap: .5rem 1rem }
+header > div { min-width: 0; overflow-wrap: anywhere }
+h1 { color: var(--ivory); font-size: 1.75rem }
+
+@media (width < 60rem) {
+  .game { grid-template-columns: minmax(0, 1fr); padding-inline: .5rem }
+}

@@ -1,0 +1,42 @@
+// The sentences that tell a player how their game stands.
+import ../../share/guests { Guest }
+import ../../share/house_rules { Seat }
+import ../../src/hotel_view { GameView, HotelView }
+import ./tokens { animal }
+
+pub fn name_of(hotel: HotelView, seat: Seat) -> Text {
+  hotel.players.get(seat)?.name else "Someone"
+}
+
+// For the start of a sentence.
+pub fn subject(hotel: HotelView, seat: Seat) -> Text {
+  if seat == hotel.my_seat { "You" } else { name_of(hotel, seat) }
+}
+
+pub fn checkout(hotel: HotelView, guest: Guest) -> Text {
+  whose = if guest.seat == hotel.my_seat { "Your" } else { "{name_of(hotel, guest.seat)}'s" }
+  "{whose} {animal(guest.seat)} checked out of lucky room {guest.room}!"
+}
+
+pub fn headline(hotel: HotelView, game: GameView) -> Text {
+  if game.is_over {
+    rivals = game.winners.filter(seat => seat != game.my_seat).map(seat => name_of(hotel, seat))
+    return outcome(game.winners.has(game.my_seat), rivals)
+  }
+
+  if game.current == game.my_seat { "Your turn" } else { "{name_of(hotel, game.current)}'s turn" }
+}
+
+pub fn outcome(has_won: Bool, other_winners: [Text]) -> Text {
+  others = other_winners.join(" and ")
+  match (has_won, other_winners.size) {
+    (true, 0) => "You win!"
+    (true, _) => "You share the win with {others}"
+    (false, 0) => "Nobody wins"
+    (false, 1) => "{others} wins"
+    (false, _) => "{others} share the win"
+  }
+}
+
+expect outcome(true, ["Bo"]) == "You share the win with Bo"
+expect outcome(false, ["Bo", "Cy"]) == "Bo and Cy share the win"
