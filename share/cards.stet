@@ -7,10 +7,10 @@ pub table Card | title: Str    | rule: Str {
   elevator     | "Elevator"    | "Everyone goes up ten rooms."
   double       | "Double"      | "Everyone doubles their room number."
   odd_rooms    | "Odd rooms"   | "Everyone doubles their room number, less one."
-  neighbors    | "Neighbors"   | "Odd rooms trade with the next even room: 1 with 2, 3 with 4."
-  mirror       | "Mirror"      | "Each floor turns end to end: 1 trades with 10, 2 with 9."
-  staircase    | "Staircase"   | "Floors trade in pairs: 1–10 with 11–20, 21–30 with 31–40."
-  carousel     | "Carousel"    | "Everyone goes back one room, and a floor's first goes to its last."
+  neighbors    | "Neighbors"   | "Each odd room trades with the even one after it."
+  mirror       | "Mirror"      | "Each floor is reversed, left to right."
+  staircase    | "Staircase"   | "Floors trade in pairs: first with second, third with fourth."
+  carousel     | "Carousel"    | "Everyone goes back one room, wrapping round on their floor."
 }
 
 // Each card's rule, for whole numbers of any size.

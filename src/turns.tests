@@ -1,6 +1,7 @@
 import calls { ExportCall }
 import tasks
-import server/scenarios { TestClient, kill, start }
+import test_tabs { BrowserTab, css }
+import server/scenarios { TestClient, becomes_true, kill, start, wait }
 import ../share/guests { move_all, vacancies }
 import ./account { joined }
 import ./dealing { game_seen_by, start_game }
@@ -123,5 +124,90 @@ test "a game ends when someone has checked out of two of their own lucky numbers
       expect own.all(guest => guest.is_in_any(lucky)) and game.winners.has(seat) == (own.size >= 2)
       expect player.send(plain_move(player, code)) fails e and e.message == "This game is over."
     }
+  })
+}
+
+// ## Through the page
+
+fn choose(tab: BrowserTab, card: Card) { tab.click(css("[data-card={card.name}]")) }
+
+test "a card is previewed, and only the rooms that it leaves empty are offered" with test_tabs {
+  main.play(() => {
+    Duel { code, first, second } = start_duel()
+    first.send(Server.turns.play(code, 1, game_seen_by(first, code).my_cards[0], 4))
+    tab = second.open_tab("/hotels/{code}")
+    for card in game_seen_by(second, code).my_cards {
+      destination = [5, 7, 14, 8, 7, 3, 7, 14, 3][Int(card)]
+      choose(tab, card)
+      expect tab.texts(css(".window.occupied")) == ["{destination}"]
+      expect tab.count(css(".vacancy")) == if destination < 10 { 8 } else { 9 }
+      expect not tab.is_visible("Check into room {destination}")
+      expect tab.is_disabled("Ring the bell")
+      tab.click("Check into room 4")
+    }
+
+    expect game_seen_by(first, code).turn == 2
+    tab.click("Ring the bell")
+    played = game_seen_by(first, code).logbook[0].event
+    expect played is :played(_, room, _) and room == 4 and tab.count(css(".window.occupied")) == 2
+  })
+}
+
+test "a player who is waiting can preview a card, until the game moves on" with test_tabs {
+  main.play(() => {
+    Duel { code, first, second } = start_duel()
+    tab = second.open_tab("/hotels/{code}")
+    choose(tab, game_seen_by(second, code).my_cards[0])
+    expect tab.count(css(".vacancy")) == 0 and tab.is_disabled("Ring the bell")
+    first.send(plain_move(first, code))
+    expect becomes_true(2s, () => tab.texts(css(".window.occupied")) == ["9"])
+    expect tab.count(css("[aria-pressed=true]")) == 0
+  })
+}
+
+test "a card says that it reaches a lucky room just when playing it checks one out" with test_tabs {
+  main.play(() => {
+    Duel { code, first, second } = start_duel()
+    for turn in 0..100 {
+      player = if turn % 2 == 0 { first } else { second }
+      before = game_seen_by(player, code)
+      if before.is_over { return }
+      tab = player.open_tab("/hotels/{code}")
+      promised = tab.texts(css("[data-card={before.my_cards[0].name}] .reaches"))
+      tab.close()
+
+      player.send(plain_move(player, code))
+      leavers = game_seen_by(player, code).checked_out[before.checked_out.size..].list()
+      own = leavers.filter(guest => guest.seat == before.my_seat).map(guest => "{guest.room}")
+      expect promised.join("") == if own.is_empty() { "" } else { "Reaches {own.join(" and ")}" }
+    }
+  })
+}
+
+test "a turn is played once, whatever the network does" with test_tabs {
+  main.play(() => {
+    Duel { code, first, .. } = start_duel()
+    tab = first.open_tab("/hotels/{code}")
+    choose(tab, game_seen_by(first, code).my_cards[0])
+    tab.click("Check into room 2")
+    tab.set_network(each(:lost_request(1), :lost_reply(1), :repeat(5s)))
+    tab.click("Ring the bell")
+    wait(45s)
+    expect tab.count(css(".logbook li")) == 1 and not tab.screen().contains("moved on")
+  })
+}
+
+test "a turn that's overtaken by one from another device is refused" with test_tabs {
+  main.play(() => {
+    Duel { code, first, second } = start_duel()
+    tab = first.open_tab("/hotels/{code}")
+    choose(tab, game_seen_by(first, code).my_cards[1])
+    tab.click("Check into room 5")
+    tab.set_network(:late_request(5s))
+    tab.click("Ring the bell")
+    for player in [first, second] { player.send(plain_move(player, code)) }
+    wait(45s)
+    expect tab.is_visible("The game has moved on. Take another look.")
+    expect game_seen_by(first, code).turn == 3
   })
 }

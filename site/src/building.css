@@ -2,6 +2,7 @@
   --wall: #6b2f45;
   --ledge: #8d4a5c;
   --glass: #1b1533;
+  --pier: max(1.5px, 2cqw - 6px);
   --token-size: min(2rem, 7.4cqw);
   container-type: inline-size;
   direction: ltr;
@@ -71,7 +72,7 @@
   gap: .3rem;
   width: auto;
   min-height: 0;
-  margin: 7px max(1.5px, 2cqw - 6px) 3px;
+  margin: 7px var(--pier) 3px;
   padding: .25rem 0 0;
   border-radius: 1.1rem 1.1rem .15rem .15rem;
   background: var(--glass);
@@ -88,12 +89,31 @@
 .figure {
   position: absolute;
   display: grid;
-  translate: -50% -20%;
+  translate: -50% calc(-50% + .65rem);
   filter: drop-shadow(0 1px 2px #000a);
   pointer-events: none;
 }
 .figure.away, .figure.checked-out { opacity: 0 }
 .figure.checked-out { scale: 2.5 }
+
+.trails { position: absolute; top: .65rem; width: 100%; height: 100%; overflow: visible; pointer-events: none }
+.trails line { stroke: var(--seat); stroke-width: 2.5; stroke-dasharray: 0 7; stroke-linecap: round }
+.trails circle { fill: var(--seat) }
+
+.vacancy {
+  position: absolute;
+  bottom: 1px;
+  display: grid;
+  place-content: center;
+  width: calc(10% - 2 * var(--pier) + 2px);
+  height: calc(20% - 6px);
+  padding: 1rem 0 0;
+  border: 2px dashed var(--seat);
+  border-radius: 1.2rem 1.2rem .2rem .2rem;
+  color: var(--seat);
+  translate: -50%;
+}
+.vacancy:hover, .vacancy[aria-pressed=true] { border-style: solid; background: #fff2 }
 
 .awning {
   height: 1.1rem;

@@ -1,8 +1,9 @@
 // A drawing of the hotel. Each room that can be lucky has a window, and the guests beyond those are
 // listed where the walls fade into the sky.
 import icons { Icon }
+import ../../share/cards { Card }
 import ../../share/guests { Guest }
-import ../../share/house_rules { highest_lucky, LuckyNumber, Seat }
+import ../../share/house_rules { CheckInRoom, highest_lucky, LuckyNumber, Seat }
 import ../../share/rooms { per_floor, Room }
 import ./tokens { animal, Token }
 
@@ -20,10 +21,12 @@ fn spot_of(room: Room) -> Spot {
 
 fn is_upstairs(guest: Guest) -> Bool { guest.room.compare(rooms.numbered(highest_lucky)) > 0 }
 
+// The children are drawn over the windows.
 pub view Building(
   guests: List<Guest>,
   checked_out: List<Guest> = [],
   lucky: List<LuckyNumber> = [],
+  children: view(),
 ) {
   // A guest keeps their place in this list as they move or check out, so that they slide there.
   live everyone = (guests + checked_out).sorted_by(guest => guest.arrived)
@@ -42,6 +45,7 @@ pub view Building(
             />
           }
         }
+        children()
         for guest in @everyone {
           <Figure guest={guest} has_left={checked_out.has(guest)}/>
         }
@@ -78,6 +82,32 @@ view Figure(guest: Guest, has_left: Bool) {
   >
     <Token seat={guest.seat}/>
   </div>
+}
+
+// A line from where each guest is to where the card would send them.
+pub view Trails(guests: List<Guest>, card: Card) {
+  <svg class="trails" aria-hidden="true">
+    for guest in guests if not (is_upstairs(guest) and is_upstairs(guest.moved_by(card))) {
+      start = spot_of(guest.room)
+      end = spot_of(card.move(guest.room))
+      <g class="seat-{guest.seat}">
+        <line x1="{start.x}%" y1="{start.y}%" x2="{end.x}%" y2="{end.y}%"/>
+        <circle cx="{start.x}%" cy="{start.y}%" r="4"/>
+      </g>
+    }
+  </svg>
+}
+
+pub view Vacancy(room: CheckInRoom, seat: Seat, is_chosen: Bool, on.choose) {
+  <button
+    class="plain vacancy seat-{seat}"
+    style.left="{spot_of(rooms.numbered(room)).x}%"
+    aria-label="Check into room {room}"
+    aria-pressed={is_chosen}
+    on.click={on.choose()}
+  >
+    if is_chosen { <Token seat={seat}/> } else { <Icon name={icons.plus}/> }
+  </button>
 }
 
 view Upstairs(guests: List<Guest>) {

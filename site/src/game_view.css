@@ -5,13 +5,19 @@
   align-items: start;
   max-width: 76rem;
   margin-inline: auto;
-  padding: 0 1rem 1.5rem;
+  padding: .75rem 1rem 1.5rem;
 }
 .game > .stack { --gap: .75rem }
 
 header { display: flex; flex-wrap: wrap; align-items: center; justify-content: space-between; gap: .5rem 1rem }
 header > div { min-width: 0; overflow-wrap: anywhere }
-h1 { color: var(--ivory); font-size: 1.75rem }
+h1 { margin: 0; color: var(--ivory); font-size: 1.75rem }
+
+.controls { display: grid; grid-template-columns: minmax(0, 1fr) 15rem; gap: 1rem }
+
+@media (width < 44rem) {
+  .controls { grid-template-columns: minmax(0, 1fr) }
+}
 
 @media (width < 60rem) {
   .game { grid-template-columns: minmax(0, 1fr); padding-inline: .5rem }

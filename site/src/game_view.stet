@@ -1,13 +1,14 @@
 // A game, as one of its players sees it.
-import ../../share/guests
+import ../../share/guests { move_all, unused, vacancies }
 import ../../src/hotel_view { GameView, HotelView }
-import ./building { Building }
+import ./building { Building, Trails, Vacancy }
+import ./front_desk { FrontDesk, Plan }
+import ./hand_view { Hand }
 import ./sidebar { Logbook, Scores }
 import ./wording
 
 pub view GameTable(hotel: HotelView, game: GameView) {
   live headline = wording.headline(hotel, game)
-  live lucky = guests.unused(game.my_lucky, game.my_seat, game.checked_out)
 
   <title>"{@headline} · {hotel.name}"</title>
   <main class="game">
@@ -18,11 +19,55 @@ pub view GameTable(hotel: HotelView, game: GameView) {
           <h1 aria-live="polite">{@headline}</h1>
         </div>
       </header>
-      <Building guests={game.guests} checked_out={game.checked_out} lucky={@lucky}/>
+      <Board hotel={hotel} game={game}/>
     </div>
     <aside class="stack">
       <Scores hotel={hotel} game={game}/>
       <Logbook hotel={hotel} entries={game.logbook}/>
     </aside>
   </main>
+}
+
+// While a card is chosen, the hotel is drawn as that card would leave it.
+view Board(hotel: HotelView, game: GameView) {
+  var last_plan = Plan { turn: game.turn }
+  live plan = if @last_plan.turn == game.turn { @last_plan } else { Plan { turn: game.turn } }
+  live guests = if @plan.card is some(card) { move_all(game.guests, card) } else { game.guests }
+  live empty_rooms = vacancies(@guests)
+  live lucky = unused(game.my_lucky, game.my_seat, game.checked_out)
+  live is_my_turn = game.current == game.my_seat
+
+  <Building guests={@guests} checked_out={game.checked_out} lucky={@lucky}>
+    if @plan.card is some(card) {
+      <Trails guests={game.guests} card={card}/>
+      for room in @empty_rooms if @is_my_turn {
+        <Vacancy
+          room={room}
+          seat={game.my_seat}
+          is_chosen={room == @plan.room}
+          on.choose={@last_plan = Plan { ..@plan, room }}
+        />
+      }
+    }
+  </Building>
+  if not game.is_over {
+    <div class="controls">
+      <Hand
+        cards={game.my_cards}
+        chosen={@plan.card}
+        own_guests={game.guests.filter(guest => guest.seat == game.my_seat)}
+        lucky={@lucky}
+        on.choose={@last_plan = Plan {
+          turn: game.turn,
+          card: if value == @plan.card { none } else { value },
+        }}
+      />
+      <FrontDesk
+        code={hotel.code}
+        plan={@plan}
+        is_my_turn={@is_my_turn}
+        has_vacancy={not @empty_rooms.is_empty()}
+      />
+    </div>
+  }
 }
