@@ -5,8 +5,8 @@ import ./game { Game }
 pub type HotelName = Text
   where not it.is_blank() and it.char_count() <= 40, "Enter a name of up to 40 characters."
 
-// `id` is their account's.
-pub data Player { id: Text, name: Text }
+// A person's `id` is their account's.
+pub data Player { id: Text, name: Text, is_robot: Bool = false }
 
 // A player's place in `players` is their seat, which is also the order of play.
 pub data Hotel {
@@ -28,3 +28,10 @@ pub fn Hotel.seat_of(self, player_id: Str) -> Seat? {
 }
 
 pub fn Hotel.has_player(self, player_id: Str) -> Bool { @seat_of(player_id) is not none }
+
+// Returns none unless the game is waiting for a robot.
+pub fn Hotel.robot_to_play(self) -> Player? {
+  game = try @game
+  player = try @players.get(game.current)
+  if player.is_robot and not game.is_over() { player } else { none }
+}

@@ -5,11 +5,11 @@ import ../share/guests { Guest }
 import ../share/house_rules { LuckyNumber, Pace, Seat }
 import ./access
 import ./hand { Hand }
-import ./hotel { Hotel }
+import ./hotel { Hotel, Player }
 import ./logbook { Entry }
 import ./state { State }
 
-pub data PlayerView { key id: Text, seat: Seat, name: Text, is_host: Bool }
+pub data PlayerView { key id: Text, seat: Seat, name: Text, is_host: Bool, is_robot: Bool }
 
 pub data GameView {
   turn: Int,
@@ -53,8 +53,8 @@ export query get(user: User, db: State, code: Text) -> HotelView {
 fn players_of(hotel: Hotel) -> List<PlayerView> {
   var players = List<PlayerView>()
   for seat, player in hotel.players {
-    is_host = player.id == hotel.host_id
-    players.push(PlayerView { id: player.id, seat, name: player.name, is_host })
+    Player { id, name, is_robot } = player
+    players.push(PlayerView { id, seat, name, is_host: id == hotel.host_id, is_robot })
   }
 
   players

@@ -14,6 +14,17 @@ export mutation join(_user: User, edit db: State, edit tx: Tx, code: Text) {
   db.hotels.put(code, hotel)
 }
 
+const robot_names: List<Text> = ["Cantor", "Noether", "Gödel", "Germain", "Zeno", "Hypatia"]
+
+export mutation add_robot(_user: User, edit db: State, edit tx: Tx, code: Text) {
+  var hotel = access.as_host(db, tx.user_id, code)
+  robots = robot_names.map(name => Player { id: "robot:{name}", name, is_robot: true })
+  robot = robots.first_where(it => not hotel.has_player(it.id))
+    else panic("there are more robots than seats for them")
+  add_player(edit hotel, robot)
+  db.hotels.put(code, hotel)
+}
+
 export mutation leave(_user: User, edit db: State, edit tx: Tx, code: Text) {
   var hotel = access.as_player(db, tx.user_id, code).hotel
   remove_player(edit hotel, tx.user_id)

@@ -15,6 +15,7 @@ import server/saved_state
 import ./access
 import ./hotel_view
 import ./people
+import ./robots
 import ./routes
 import ./state { database }
 import ./turns
@@ -22,8 +23,8 @@ import ./turns
 // No other code can look inside a saved hand.
 claim never uses private_rows.read_as except [access.own_hand, state.State.rules]
 
-// And only these can ask for one. The first shows a player their own.
-claim never uses access.own_hand except [hotel_view.get, turns.take_turn]
+// And only these can ask for one. Of them, only the first returns anything.
+claim never uses access.own_hand except [hotel_view.get, robots.keep_playing, turns.take_turn]
 
 fn main() {
   system.private_file_modes()  // so that this machine's other users can't read what it saves

@@ -9,6 +9,7 @@ import ./hotels
 import ./lobby
 import ./people
 import ./reset
+import ./robots
 import ./state { database }
 import ./turns
 
@@ -30,6 +31,7 @@ pub fn add(edit router: backend.Router) {
   reset.add_routes(edit router)
   turns.add_routes(edit router)
   backend.add_sign_out(edit router, database)
+  router.background(() => robots.keep_playing())
   router.background(() => account_mail.send_codes(database))
   router.background(() => account_mail.send_links(database))
 }

@@ -13,11 +13,18 @@ import ./roles { Role }
 pub type UserName = Text
   where not it.is_blank() and it.char_count() <= 100, "Enter a name of up to 100 characters."
 
-pub data HotelIndexes { player: store.Index<Text> }
+// A robot waits this long, so that people can watch the last card take effect.
+const robot_pause = 3s
+
+pub data HotelIndexes { player: store.Index<Text>, robot_due: store.Due }
 
 pub HotelIndexes is store.Indexes<Text, Hotel> {
   fn add_keys(edit self, _code: Text, hotel: Hotel) {
-    for player in hotel.players { @player.add(player.id) }
+    for player in hotel.players {
+      if not player.is_robot { @player.add(player.id) }
+    }
+
+    if hotel.robot_to_play() is not none { @robot_due.add(hotel.changed + robot_pause) }
   }
 }
 
@@ -81,7 +88,8 @@ pub State is saved_state.Stored {
     is_in_turn = hotels.all_changes(before.hotels, (_, was, now) => {
       (some(hotel), some(earlier), some(later)) = (was, was?.game, now?.game) else return true
       (later.guests == earlier.guests and later.checked_out == earlier.checked_out)
-        or hotel.players.get(earlier.current)?.id == tx.user_id
+        or (hotel.players.get(earlier.current) is some(player)
+          and (player.id == tx.user_id or player.is_robot))
     })
 
     kept_turns = tx.keeps_rule("only the player whose turn it is moves the guests", is_in_turn)

@@ -78,6 +78,7 @@ view PlayerRow(hotel: HotelView, player: PlayerView) {
       <small>"Plays the {animal(player.seat)}s"</small>
     </div>
     if player.seat == hotel.my_seat { <span class="badge">"You"</span> }
+    if player.is_robot { <span class="badge">"Robot"</span> }
     if player.is_host {
       <span class="badge primary">"Host"</span>
     } else if hotel.is_hosting {
@@ -108,6 +109,9 @@ view HostButtons(hotel: HotelView) {
     }
   }
 
+  if hotel.players.size < min_players {
+    <p class="muted">"You need a rival. Wait here for your friends, or add a robot."</p>
+  }
   <div class="row">
     <button
       class="primary"
@@ -115,6 +119,13 @@ view HostButtons(hotel: HotelView) {
       on.click={await Server.dealing.deal(hotel.code)}
     >
       "Deal the lucky numbers"
+    </button>
+    <button
+      disabled={hotel.players.size >= max_players}
+      on.click={await Server.lobby.add_robot(hotel.code)}
+    >
+      <Icon name={icons.bot}/>
+      "Add a robot"
     </button>
     <button class="ghost end" on.click={close()}>"Close the hotel"</button>
   </div>

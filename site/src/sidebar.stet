@@ -23,6 +23,7 @@ view Score(player: PlayerView, game: GameView) {
       <strong>
         {player.name}
         if @is_me { " (you)" }
+        if player.is_robot { " (robot)" }
         if game.winners.has(player.seat) { <Icon name={icons.crown}/> }
       </strong>
       <small>"{@checked_out.size} of {checkouts_to_win} checkouts"</small>

@@ -1,0 +1,29 @@
+// How a robot chooses its move. It's given only what a person in its seat would see.
+import ../share/cards { Card }
+import ../share/guests { Guest, move_all, unused, vacancies }
+import ../share/house_rules { LuckyNumber }
+import ../share/rooms
+import ./game { Game, Move }
+
+// Returns none if there's no card to play.
+pub fn choose(game: Game, held: [Card], own_lucky: [LuckyNumber]) -> Move? {
+  lucky = unused(own_lucky, game.current, game.checked_out)
+  own_guests = game.guests.filter(guest => guest.seat == game.current)
+  card = try held.max_by(it => worth(move_all(own_guests, it), lucky))
+  room = vacancies(move_all(game.guests, card)).max_by(number => {
+    worth([Guest { arrived: game.turn, seat: game.current, room: rooms.numbered(number) }], lucky)
+  })
+
+  Move { card, room }
+}
+
+// A checkout now counts for most, then the ways to one with one more card, and then with two.
+fn worth(guests: [Guest], lucky: [LuckyNumber]) -> List<Int> {
+  after_one = after_any_card(guests)
+  stages = [guests.list(), after_one, after_any_card(after_one)]
+  stages.map(stage => stage.count(guest => guest.is_in_any(lucky)))
+}
+
+fn after_any_card(guests: [Guest]) -> List<Guest> {
+  Card.all.flat_map(card => move_all(guests, card))
+}
