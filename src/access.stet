@@ -40,6 +40,7 @@ pub fn in_game(db: State, player_id: Str, code: Str) -> Playing {
   Seated { hotel, seat } = as_player(db, player_id, code)
   game = hotel.game else fail calls.invalid("The host hasn't dealt yet.")
   if game.is_over() { fail calls.invalid("This game is over.") }
+  if game.resigned.has(seat) { fail calls.forbidden("You've resigned from this game.") }
   Playing { hotel, game, seat }
 }
 

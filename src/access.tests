@@ -1,5 +1,5 @@
 import server/access_test { Customer }
-import server/scenarios { TestClient, anonymous }
+import server/scenarios { TestClient, anonymous, wait }
 import server/two_worlds
 import ./account { joined, signed_in }
 import ./dealing { game_seen_by, start_game }
@@ -7,6 +7,7 @@ import ./lobby { gather, seen_by }
 import ./main { play }
 import ./people { invited }
 import ./turns { plain_move }
+import ./absence
 
 // This fails if a user can see or change what's another's, or use what's only for staff. It finds
 // each export by itself, so keep it when you replace the example. If the app is meant to share
@@ -18,6 +19,9 @@ test "each route keeps users apart" with scenarios {
     :shared("/_calls/reset/*"),
     // A hotel's code is an invitation, which works for whoever has it.
     :shared_input("/_calls/hotel_view/get /_calls/lobby/join", "code"),
+    // This test replays a call on other servers, where other cards are dealt. So turns.tests has a
+    // stranger and a rival try to play instead.
+    :untested("/_calls/turns/play"),
   ])
 }
 
@@ -75,4 +79,6 @@ fn play_a_turn(host: TestClient, friend: TestClient, name: Str) {
   code = start_game([host, friend], name)
   first = if game_seen_by(host, code).current == 0 { host } else { friend }
   first.send(plain_move(first, code))
+  wait(2m)
+  first.send(Server.absence.skip(code, 2))
 }

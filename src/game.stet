@@ -16,6 +16,8 @@ pub type Game {
   pub readonly turn: Int = 1,
   pub readonly guests: List<Guest> = [],
   pub readonly checked_out: List<Guest> = [],  // Each has the room that they left from.
+  pub readonly resigned: List<Seat> = [],
+  is_abandoned: Bool = false,
 }
   // No two guests ever share a room.
   // allow(slow-guard): each turn adds one guest at most, so max_turns limits them.
@@ -38,12 +40,14 @@ pub fn Game.has_won(self, seat: Int) -> Bool {
   @checked_out.count(guest => guest.seat == seat) >= checkouts_to_win
 }
 
-pub fn Game.seats(self) -> List<Seat> { List.filled_by(@player_count, seat => Seat(seat)) }
+fn Game.seats(self) -> List<Seat> { List.filled_by(@player_count, seat => Seat(seat)) }
+
+pub fn Game.still_playing(self) -> List<Seat> { @seats().filter(seat => not @resigned.has(seat)) }
 
 pub fn Game.winners(self) -> List<Seat> { @seats().filter(seat => @has_won(seat)) }
 
 pub fn Game.is_over(self) -> Bool {
-  @checked_out.any(guest => @has_won(guest.seat)) or @turn > max_turns
+  @checked_out.any(guest => @has_won(guest.seat)) or @is_abandoned or @turn > max_turns
 }
 
 // Plays the current player's turn, and returns the guests who checked out. `lucky` has each seat's
@@ -53,13 +57,13 @@ pub fn Game.play(edit self, move: Move, lucky: [List<LuckyNumber>]) -> List<Gues
   claim if succeeds {
     every guest in old @guests {
       moved = guest.moved_by(move.card)
-      if is_lucky(moved, lucky, old @checked_out) { result.has(moved) } else { @guests.has(moved) }
+      if (old self).is_lucky(moved, lucky) { result.has(moved) } else { @guests.has(moved) }
     }
   }
 
   // Nobody checks out from any other room, and nobody appears but the new guest.
   claim if succeeds {
-    every guest in result { is_lucky(guest, lucky, old @checked_out) }
+    every guest in result { (old self).is_lucky(guest, lucky) }
   }
 
   claim if succeeds { @checked_out == old @checked_out + result }
@@ -71,11 +75,9 @@ pub fn Game.play(edit self, move: Move, lucky: [List<LuckyNumber>]) -> List<Gues
     @guests.last() is some(guest) and guest.seat == old @current and guest.room.value() == number
   }
 
-  moved = move_all(@guests, move.card)
-  check_room(moved, move.room)
-  leaving = moved.filter(guest => is_lucky(guest, lucky, @checked_out))
-  var staying = moved.filter(guest => not is_lucky(guest, lucky, @checked_out))
-  proof each_passes_or_not(moved, guest => is_lucky(guest, lucky, @checked_out))
+  var staying = move_all(@guests, move.card)
+  check_room(staying, move.room)
+  leaving = @remove_lucky(edit staying, lucky)
   if move.room is some(number) {
     staying.push(Guest { arrived: @turn, seat: @current, room: rooms.numbered(number) })
   }
@@ -86,10 +88,21 @@ pub fn Game.play(edit self, move: Move, lucky: [List<LuckyNumber>]) -> List<Gues
   leaving
 }
 
-fn Game.end_turn(edit self) {
+pub fn Game.end_turn(edit self) {
+  playing = @still_playing()
   @turn += 1
-  @current = (@current + 1) % @player_count
+  @current = playing.first_where(seat => seat > @current) else playing.first() else @current
 }
+
+// Their guests stay in the hotel and go on moving, but no longer check out.
+pub fn Game.resign(edit self, seat: Seat) {
+  @resigned.push(seat)
+  if @current == seat { @end_turn() }
+  if @still_playing().size < min_players { @abandon() }
+}
+
+// Ends the game with no winner.
+pub fn Game.abandon(edit self) { @is_abandoned = true }
 
 // This isn't told the lucky numbers, so a refusal can't give one away.
 fn check_room(guests: [Guest], room: CheckInRoom?) {
@@ -107,20 +120,30 @@ fn check_room(guests: [Guest], room: CheckInRoom?) {
   }
 }
 
-fn is_lucky(guest: Guest, lucky: [List<LuckyNumber>], checked_out: [Guest]) -> Bool {
+// Removes the guests who are in a lucky room, and returns them.
+fn Game.remove_lucky(self, edit guests: List<Guest>, lucky: [List<LuckyNumber>]) -> List<Guest> {
+  claim result == (old guests).filter(guest => @is_lucky(guest, lucky))
+  claim guests == (old guests).filter(guest => not @is_lucky(guest, lucky))
+  claim guests.size + result.size == old guests.size
+
+  var staying = List<Guest>(), leaving = List<Guest>()
+  for guest in guests {
+    if @is_lucky(guest, lucky) { leaving.push(guest) } else { staying.push(guest) }
+  }
+
+  guests = staying
+  leaving
+}
+
+fn Game.is_lucky(self, guest: Guest, lucky: [List<LuckyNumber>]) -> Bool {
   spec number = guest.room.value()
   spec is_owners = lucky.get(guest.seat) is some(own) and (any n in own { n == number })
-  spec is_used = any other in checked_out {
+  spec is_used = any other in @checked_out {
     other.seat == guest.seat and other.room.value() == number
   }
 
-  claim result == (is_owners and not is_used)
+  claim result == (is_owners and not is_used and not @resigned.has(guest.seat))
 
-  lucky.get(guest.seat) is some(own) and guest.is_in_any(unused(own, guest.seat, checked_out))
-}
-
-proof fn each_passes_or_not(guests: [Guest], passes: fn(Guest) -> Bool) {
-  claim guests.count(passes) + guests.count(guest => not passes(guest)) == guests.size
-
-  if guests.size > 0 { each_passes_or_not(guests[..guests.size - 1], passes) }
+  numbers = lucky.get(guest.seat) else return false
+  guest.is_in_any(unused(numbers, guest.seat, @checked_out)) and not @resigned.has(guest.seat)
 }

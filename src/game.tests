@@ -61,6 +61,13 @@ test "players who get their second checkouts from one card share the win" {
   expect game.has_won(0) and game.has_won(1)
 }
 
+test "the guests of a player who has resigned still move, but don't check out" {
+  var game = Game { ..game_with([(1, 12)]), player_count: 3 }
+  game.resign(1)
+  _ = game.play(Move { card: :double, room: 1 }, [[21], [24], [25]])
+  expect shown(game.guests) == "1:24 0:1" and game.current == 2 and not game.is_over()
+}
+
 test "the longest game keeps its guests apart, and ends with no winner" {
   set_time_limit(2m)
   var game = Game(6, 0)

@@ -35,3 +35,5 @@ pub fn Hotel.robot_to_play(self) -> Player? {
   player = try @players.get(game.current)
   if player.is_robot and not game.is_over() { player } else { none }
 }
+
+pub fn Hotel.turn_ends(self) -> Moment { @changed + @pace.turn_time }

@@ -16,6 +16,8 @@ pub data GameView {
   current: Seat,
   guests: List<Guest>,
   checked_out: List<Guest>,
+  turn_ends: Moment,
+  resigned: List<Seat>,
   is_over: Bool,
   winners: List<Seat>,
   logbook: List<Entry>,
@@ -67,6 +69,8 @@ fn game_of(hotel: Hotel, user_id: Str, own_hand: Hand?, entries: [Entry]) -> Gam
     current: game.current,
     guests: game.guests,
     checked_out: game.checked_out,
+    turn_ends: hotel.turn_ends(),
+    resigned: game.resigned,
     is_over: game.is_over(),
     winners: game.winners(),
     logbook: entries,

@@ -5,7 +5,10 @@ import ../share/guests { Guest }
 import ../share/house_rules { CheckInRoom, Seat }
 import ./state { State }
 
-pub type Event = played(card: Card, room: CheckInRoom?, checked_out: List<Guest>)
+pub type Event =
+  | played(card: Card, room: CheckInRoom?, checked_out: List<Guest>)
+  | skipped
+  | resigned
 
 // `seat` is that of the player whom it's about.
 pub data Entry { key number: Int, seat: Seat, event: Event }

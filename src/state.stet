@@ -106,13 +106,14 @@ pub State is saved_state.Stored {
     kept_logbook = tx.keeps_rule("the record of a turn is never changed", only_grows)
     proved require kept_logbook
 
-    keeps_its_luck = hands.all_changes(before.hands, (_, was, now) => {
-      earlier = was else return true
-      reader = private_rows.read_as(earlier.owner)
-      now?.read(reader)?.lucky == earlier.read(reader)?.lucky
-    })
-
-    kept_luck = tx.keeps_rule("nobody's lucky numbers ever change", keeps_its_luck)
+    has_same_luck = hands.all_changes(before.hands, (_, was, now) => keeps_its_luck(was, now))
+    kept_luck = tx.keeps_rule("nobody's lucky numbers ever change", has_same_luck)
     proved require kept_luck
   }
+}
+
+pub fn keeps_its_luck(was: Private<Hand>?, now: Private<Hand>?) -> Bool {
+  earlier = was else return true
+  reader = private_rows.read_as(earlier.owner)
+  now?.read(reader)?.lucky == earlier.read(reader)?.lucky
 }

@@ -5,7 +5,7 @@ import server/private_rows { Private }
 import ../share/cards { Card }
 import ../share/house_rules { CheckInRoom, LuckyNumber }
 import ./access
-import ./game { Move }
+import ./game { Game, Move }
 import ./hotel { Hotel }
 import ./logbook
 import ./state { State }
@@ -28,14 +28,11 @@ export mutation play(
 pub fn take_turn(edit db: State, player_id: Str, code: Str, turn: Int, move: Move, now: Moment) {
   playing = access.in_game(db, player_id, code)
   var game = copy playing.game
-  if game.turn != turn {
-    fail calls.invalid("The game has moved on. Take another look.")
-  }
+  check_up_to_date(game, turn)
 
   if game.current != playing.seat { fail calls.forbidden("It isn't your turn.") }
 
-  var hand = access.own_hand(db, player_id, code) else panic("every player is dealt a hand")
-  if not hand.play(move.card) { fail calls.invalid("You don't hold that card.") }
+  spend_card(edit db, player_id, code, move.card)
   checked_out = game.play(move, lucky_numbers(db, code, playing.hotel)) catch illegal {
     fail calls.invalid(match illegal {
       :room_taken => "That card moves someone into that room. Choose an empty one."
@@ -43,9 +40,25 @@ pub fn take_turn(edit db: State, player_id: Str, code: Str, turn: Int, move: Mov
     })
   }
 
-  db.hands.put((code, player_id), Private(player_id, hand))
   db.hotels.put(code, Hotel { ..playing.hotel, game, changed: now })
   logbook.add(edit db, code, playing.seat, :played(move.card, move.room, checked_out))
+}
+
+pub fn check_up_to_date(game: Game, seen_turn: Int) {
+  if game.turn != seen_turn {
+    fail calls.invalid("The game has moved on. Take another look.")
+  }
+}
+
+fn spend_card(edit db: State, player_id: Str, code: Str, card: Card) {
+  spec key = (code, player_id)
+  claim identical(db, State { ..old db, hands: db.hands })
+  claim db.hands.differs_only_at(old db.hands, key)
+  claim state.keeps_its_luck((old db).hands.row(key), db.hands.row(key))
+
+  var hand = access.own_hand(db, player_id, code) else panic("every player is dealt a hand")
+  if not hand.play(card) { fail calls.invalid("You don't hold that card.") }
+  db.hands.put((code, player_id), Private(player_id, hand))
 }
 
 fn lucky_numbers(db: State, code: Str, hotel: Hotel) -> List<List<LuckyNumber>> {

@@ -1,10 +1,13 @@
 // A game, as one of its players sees it.
+import widgets/dialog
 import ../../share/guests { move_all, unused, vacancies }
+import ../../src/absence
 import ../../src/hotel_view { GameView, HotelView }
 import ./building { Building, Trails, Vacancy }
 import ./front_desk { FrontDesk, Plan }
 import ./hand_view { Hand }
 import ./sidebar { Logbook, Scores }
+import ./turn_clock { TurnClock }
 import ./wording
 
 pub view GameTable(hotel: HotelView, game: GameView) {
@@ -18,6 +21,14 @@ pub view GameTable(hotel: HotelView, game: GameView) {
           <p class="eyebrow">{hotel.name}</p>
           <h1 aria-live="polite">{@headline}</h1>
         </div>
+        <div class="row">
+          if is_taking_part(game) {
+            if hotel.players.get(game.current)?.is_robot == false {
+              <TurnClock hotel={hotel} game={game}/>
+            }
+            <button class="ghost" on.click={resign(hotel.code)}>"Resign"</button>
+          }
+        </div>
       </header>
       <Board hotel={hotel} game={game}/>
     </div>
@@ -28,10 +39,31 @@ pub view GameTable(hotel: HotelView, game: GameView) {
   </main>
 }
 
+fn is_taking_part(game: GameView) -> Bool {
+  not game.is_over and not game.resigned.has(game.my_seat)
+}
+
+action resign(code: Text) {
+  skip if running
+
+  is_sure = await dialog.confirm(
+    "Resign?",
+    detail: "You can still watch, but you can't rejoin this game or win it.",
+    accept: "Resign from the game",
+    is_destructive: true,
+  )
+  if is_sure { await Server.absence.resign(code) }
+}
+
 // While a card is chosen, the hotel is drawn as that card would leave it.
 view Board(hotel: HotelView, game: GameView) {
   var last_plan = Plan { turn: game.turn }
-  live plan = if @last_plan.turn == game.turn { @last_plan } else { Plan { turn: game.turn } }
+  live plan = if @last_plan.turn == game.turn and is_taking_part(game) {
+    @last_plan
+  } else {
+    Plan { turn: game.turn }
+  }
+
   live guests = if @plan.card is some(card) { move_all(game.guests, card) } else { game.guests }
   live empty_rooms = vacancies(@guests)
   live lucky = unused(game.my_lucky, game.my_seat, game.checked_out)
@@ -50,7 +82,7 @@ view Board(hotel: HotelView, game: GameView) {
       }
     }
   </Building>
-  if not game.is_over {
+  if is_taking_part(game) {
     <div class="controls">
       <Hand
         cards={game.my_cards}

@@ -26,7 +26,13 @@ view Score(player: PlayerView, game: GameView) {
         if player.is_robot { " (robot)" }
         if game.winners.has(player.seat) { <Icon name={icons.crown}/> }
       </strong>
-      <small>"{@checked_out.size} of {checkouts_to_win} checkouts"</small>
+      <small>
+        if game.resigned.has(player.seat) {
+          "Resigned"
+        } else {
+          "{@checked_out.size} of {checkouts_to_win} checkouts"
+        }
+      </small>
     </div>
     if @is_me {
       <OwnKeys lucky={game.my_lucky} checked_out={@checked_out}/>
@@ -74,6 +80,8 @@ view LogbookLine(hotel: HotelView, entry: Entry) {
     <Token seat={entry.seat}/>
     <div>
       match entry.event {
+        :skipped => "{@who} ran out of time."
+        :resigned => "{@who} resigned."
         :played(card, room, checked_out) => {
           <p>
             "{@who} played "
