@@ -3,15 +3,32 @@
 import calls
 import server/private_rows
 import ../share/house_rules { Seat }
+import ./account
 import ./game { Game }
 import ./hand { Hand }
-import ./hotel { Hotel }
+import ./hotel { Hotel, Player }
 import ./state { State }
 
-// The hotels in which the user has a seat, with their codes, newest first.
-pub fn hotels_of(db: State, user_id: Str) -> List<(Text, Hotel)> {
-  found = db.hotels.all_with_key(it => it.player, user_id).to_list()
+const max_current_hotels = 20
+const past_hotels_shown = 20
+
+// The hotels in which the user is waiting or playing, with their codes, latest first.
+pub fn current_hotels(db: State, user_id: Str) -> List<(Text, Hotel)> {
+  found = db.hotels.all_with_key(it => it.current, user_id).to_list()
   found.sorted_by(((_, hotel)) => hotel.changed).reversed()
+}
+
+pub fn past_hotels(db: State, user_id: Str) -> List<(Text, Hotel)> {
+  db.hotels.all_by(it => it.past).under(user_id).reversed().limit(past_hotels_shown).to_list()
+}
+
+// For someone who is about to take a seat, as a host or a friend.
+pub fn new_player(db: State, user_id: Str) -> Player {
+  if db.hotels.count_by(it => it.current, user_id) >= max_current_hotels {
+    fail calls.invalid("You're in {max_current_hotels} hotels already. Finish or leave one first.")
+  }
+
+  Player { id: user_id, name: account.name_of(db, user_id) }
 }
 
 // Whoever has a hotel's code has been invited. They may see who is there, and ask for a seat.

@@ -37,3 +37,7 @@ pub fn Hotel.robot_to_play(self) -> Player? {
 }
 
 pub fn Hotel.turn_ends(self) -> Moment { @changed + @pace.turn_time }
+
+pub fn Hotel.is_finished_for(self, seat: Seat) -> Bool {
+  @game is some(game) and (game.is_over() or game.resigned.has(seat))
+}

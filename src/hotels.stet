@@ -8,15 +8,37 @@ import ./account
 import ./hotel { Hotel, HotelName, Player }
 import ./state { State }
 
-pub data Listing { key code: Text, name: Text, players: List<Text> }
+pub type Standing =
+  | in_lobby
+  | my_turn
+  | waiting_for(name: Text)
+  | resigned
+  | over(has_won: Bool, other_winners: List<Text>)
 
-// The hotels in which the user has a seat, newest first.
-export query mine(user: User, db: State) -> List<Listing> {
-  access.hotels_of(db, user.id).map(((code, hotel)) => Listing {
-    code,
-    name: hotel.name,
-    players: hotel.players.map(player => player.name),
-  })
+pub data Listing { key code: Text, name: Text, players: List<Text>, standing: Standing }
+pub data Listings { current: List<Listing>, past: List<Listing> }
+
+export query mine(user: User, db: State) -> Listings {
+  current = access.current_hotels(db, user.id).map(((code, hotel)) => listing(code, hotel, user.id))
+  past = access.past_hotels(db, user.id).map(((code, hotel)) => listing(code, hotel, user.id))
+  Listings { current: current.sorted_by(it => it.standing is not :my_turn), past }
+}
+
+fn listing(code: Str, hotel: Hotel, user_id: Str) -> Listing {
+  players = hotel.players.map(player => player.name)
+  Listing { code, name: hotel.name, players, standing: standing(hotel, user_id) }
+}
+
+fn standing(hotel: Hotel, user_id: Str) -> Standing {
+  game = hotel.game else return :in_lobby
+  own_seat = hotel.seat_of(user_id) else panic("only a player's own hotels are listed")
+  if game.is_over() {
+    others = game.winners().filter(seat => seat != own_seat)
+    return :over(game.has_won(own_seat), others.map(seat => hotel.players[seat].name))
+  }
+
+  if game.resigned.has(own_seat) { return :resigned }
+  if game.current == own_seat { :my_turn } else { :waiting_for(hotel.players[game.current].name) }
 }
 
 // Returns the new hotel's code. A transaction can't draw random numbers, so that comes first.
@@ -29,7 +51,7 @@ data Opening { code: Text, name: HotelName, pace: Pace }
 Opening is backend.Change {
   fn save(self, _user: User, edit db: State, edit tx: Tx) -> Text {
     if db.hotels.has(@code) { fail calls.invalid("That didn't work. Please try again.") }
-    host = Player { id: tx.user_id, name: account.name_of(db, tx.user_id) }
+    host = access.new_player(db, tx.user_id)
     db.hotels.insert(@code, Hotel {
       name: @name,
       host_id: tx.user_id,

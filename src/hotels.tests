@@ -1,7 +1,11 @@
 import test_tabs { css, open_tab }
 import server/scenarios { anonymous, kill, start, wait }
 import ./account { join_by_form, joined }
+import ./absence
+import ./dealing { game_seen_by, start_game }
+import ./lobby { gather }
 import ./main { play }
+import ./turns { Duel, play_out, start_duel }
 
 with scenarios
 
@@ -13,7 +17,7 @@ test "a hotel is opened once, even if the call is sent again after the server is
     kill()
     start([])
     expect same_call.send(Server.hotels.open("The Ritz", :brisk)) == code
-    expect ann.send(Server.hotels.mine()).map(listing => listing.code) == [code]
+    expect ann.send(Server.hotels.mine()).current.map(listing => listing.code) == [code]
   })
 }
 
@@ -33,7 +37,7 @@ test "the first screen lists only one's own hotels, newest first" with test_tabs
     }
 
     expect ann.open_tab("/").texts(css(".listing h3")) == ["The Plaza", "The Savoy", "The Ritz"]
-    expect bo.open_tab("/").has_text(css(".empty"), "You have no hotels yet.")
+    expect bo.open_tab("/").has_text(css(".empty"), "You have no game under way.")
   })
 }
 
@@ -47,5 +51,35 @@ test "a newcomer opens a hotel, which needs a name" with test_tabs {
     tab.type("Hotel name", "The Ritz")
     tab.click("Open the doors")
     expect tab.is_visible("The Ritz")
+  })
+}
+
+test "the first screen says how each game stands, and puts one's own turn first" with test_tabs {
+  play(() => {
+    Duel { first, second, code } = start_duel()
+    first_name = ["ann", "bo"][game_seen_by(first, code).my_seat]
+    winners = play_out([first, second], start_game([first, second])).winners
+    second.send(Server.absence.resign(start_game([second, joined("cy"), joined("di")])))
+    _ = gather([first, second])
+
+    (mine, theirs) =
+      (first.open_tab("/").texts(css(".badge")), second.open_tab("/").texts(css(".badge")))
+    expect mine[..2] == ["Your turn", "In the lobby"] and mine.size == 3
+    expect theirs[..3] == ["In the lobby", "{first_name}'s turn", "You resigned"]
+    expect (mine[2] == "You win!") == (winners == [0])
+    expect (theirs[3] == "You win!") == (winners == [1])
+    expect (theirs[3] == "{first_name} wins") == (winners == [0])
+  })
+}
+
+test "nobody is in more than twenty hotels at once" {
+  play(() => {
+    ann = joined("ann")
+    opened = List.filled_by(20, _ => gather([ann]))
+    joining = Server.lobby.join(gather([joined("bo")]))
+    expect gather([ann]) fails e and e.message.contains("You're in 20 hotels already.")
+    expect ann.send(joining) fails e and e.message.contains("You're in 20 hotels already.")
+    ann.send(Server.lobby.close(opened[0]))
+    ann.send(joining)
   })
 }

@@ -10,7 +10,7 @@ import ./state { State }
 export mutation join(_user: User, edit db: State, edit tx: Tx, code: Text) {
   var hotel = access.invitation(db, code)
   if hotel.has_player(tx.user_id) { return }
-  add_player(edit hotel, Player { id: tx.user_id, name: account.name_of(db, tx.user_id) })
+  add_player(edit hotel, access.new_player(db, tx.user_id))
   db.hotels.put(code, hotel)
 }
 

@@ -29,7 +29,7 @@ test "joining twice takes one seat, and leaving gives it up" {
     code = gather([ann, bo, bo, cy])
     expect names(ann, code) == ["ann", "bo", "cy"]
     bo.send(Server.lobby.leave(code))
-    expect names(ann, code) == ["ann", "cy"] and bo.send(Server.hotels.mine()).is_empty()
+    expect names(ann, code) == ["ann", "cy"] and bo.send(Server.hotels.mine()).current.is_empty()
     expect ann.send(Server.lobby.leave(code)) fails e and e.message.contains("The host can't leave")
   })
 }

@@ -16,12 +16,21 @@ pub type UserName = Text
 // A robot waits this long, so that people can watch the last card take effect.
 const robot_pause = 3s
 
-pub data HotelIndexes { player: store.Index<Text>, robot_due: store.Due }
+pub data HotelIndexes {
+  current: store.Index<Text>,         // The people who are waiting or playing there.
+  past: store.Index<(Text, Moment)>,  // Those who have finished, in order of time.
+  robot_due: store.Due,
+}
 
 pub HotelIndexes is store.Indexes<Text, Hotel> {
   fn add_keys(edit self, _code: Text, hotel: Hotel) {
-    for player in hotel.players {
-      if not player.is_robot { @player.add(player.id) }
+    for seat, player in hotel.players {
+      if player.is_robot { continue }
+      if hotel.is_finished_for(seat) {
+        @past.add((player.id, hotel.changed))
+      } else {
+        @current.add(player.id)
+      }
     }
 
     if hotel.robot_to_play() is not none { @robot_due.add(hotel.changed + robot_pause) }

@@ -5,6 +5,11 @@
 .listing > div { flex: 1; min-width: 0; overflow-wrap: anywhere }
 .listing h3 { font-family: var(--font-heading); font-size: 1.25rem }
 
+.listing p { margin: 0 }
+.listing .badge { max-width: 35%; white-space: normal; overflow-wrap: anywhere }
+.tokens { --token-size: 1.4rem; display: flex; flex-wrap: wrap; justify-content: center; gap: 2px; width: 4.5rem }
+.past { margin-top: 1rem }
+
 @media (width < 48rem) {
   .home { grid-template-columns: minmax(0, 1fr) }
 }

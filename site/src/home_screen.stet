@@ -5,6 +5,8 @@ import ../../share/codes
 import ../../share/house_rules { Pace }
 import ../../src/hotels { Listing }
 import ./layout { Field, MemberLayout }
+import ./tokens { Token }
+import ./wording
 
 view HomeScreen() at "/" in MemberLayout {
   live listings = await Server.hotels.mine()
@@ -13,10 +15,14 @@ view HomeScreen() at "/" in MemberLayout {
     <h1>"Your hotels"</h1>
     <div class="home">
       <div class="stack">
-        if @listings.is_empty() {
-          <p class="empty">"You have no hotels yet. Open one, and invite your friends."</p>
+        if @listings.current.is_empty() {
+          <p class="empty">
+            "You have no game under way. Open a hotel, and play friends or robots."
+          </p>
         }
-        for listing in @listings { <ListingCard listing={listing}/> }
+        for listing in @listings.current { <ListingCard listing={listing}/> }
+        if not @listings.past.is_empty() { <h2 class="eyebrow past">"Recent stays"</h2> }
+        for listing in @listings.past { <ListingCard listing={listing}/> }
       </div>
       <div class="stack"><OpenForm/><CodeForm/></div>
     </div>
@@ -24,11 +30,23 @@ view HomeScreen() at "/" in MemberLayout {
 }
 
 view ListingCard(listing: Listing) {
-  <a class="card listing" href="/hotels/{listing.code}" aria-label={listing.name}>
+  <a class="card listing" href="/hotels/{listing.code}">
+    <span class="tokens">
+      for seat in 0..listing.players.size { <Token seat={seat}/> }
+    </span>
     <div>
       <h3>{listing.name}</h3>
       <p class="muted">{listing.players.join(", ")}</p>
     </div>
+    match listing.standing {
+      :in_lobby => <span class="badge">"In the lobby"</span>
+      :my_turn => <span class="badge primary">"Your turn"</span>
+      :waiting_for(name) => <span class="badge">"{name}'s turn"</span>
+      :resigned => <span class="badge">"You resigned"</span>
+      :over(has_won, others) => <span class="badge" class.success={has_won}>
+        {wording.outcome(has_won, others)}
+      </span>
+    }
   </a>
 }
 
