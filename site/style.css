@@ -40,6 +40,19 @@
   text-transform: uppercase;
 }
 
+/* A sign with bulbs round its edge. */
+.marquee {
+  margin: .4rem;
+  padding: 1.5rem;
+  border: 3px dotted var(--brass);
+  border-radius: 1.25rem;
+  background: #2a1530;
+  box-shadow: 0 0 0 .4rem #2a1530, 0 0 3rem #e8b95430;
+  text-align: center;
+  overflow-wrap: anywhere;
+}
+.marquee p { max-width: none }
+
 .seat-0 { --seat: #ff8f7a }
 .seat-1 { --seat: #6cc7ff }
 .seat-2 { --seat: #d2a4ff }

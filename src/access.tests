@@ -6,6 +6,7 @@ import ./dealing { game_seen_by, start_game }
 import ./lobby { gather, seen_by }
 import ./main { play }
 import ./people { invited }
+import ./rematch
 import ./turns { plain_move }
 import ./absence
 
@@ -57,7 +58,7 @@ fn set_up_users(name: Str) -> Customer {
   admin.send(Server.people.invite("new-{name}", "new-{name}@example.com", :member))
   friend = joined("friend-{name}")
   use_a_lobby(user, friend, name)
-  play_a_turn(user, friend, name)
+  play_a_short_game(user, friend, name)
   Customer {
     people: [user, friend],
     staff: [copy admin, copy clerk],  // They may see every user's data.
@@ -75,10 +76,12 @@ fn use_a_lobby(host: TestClient, friend: TestClient, name: Str) {
   friend.send(Server.lobby.join(code))
 }
 
-fn play_a_turn(host: TestClient, friend: TestClient, name: Str) {
+fn play_a_short_game(host: TestClient, friend: TestClient, name: Str) {
   code = start_game([host, friend], name)
   first = if game_seen_by(host, code).current == 0 { host } else { friend }
   first.send(plain_move(first, code))
   wait(2m)
   first.send(Server.absence.skip(code, 2))
+  friend.send(Server.absence.resign(code))
+  _ = host.send(Server.rematch.play_again(code))
 }

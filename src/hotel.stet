@@ -14,8 +14,9 @@ pub data Hotel {
   host_id: Text,
   pace: Pace,
   players: List<Player>,
-  game: Game? = none,  // It's none until the deal.
-  changed: Moment,     // When it was opened, or after the deal, when this turn began.
+  game: Game? = none,     // It's none until the deal.
+  changed: Moment,        // When it was opened, or after the deal, when this turn began.
+  rematch: Text? = none,  // The code of the hotel that its players went on to.
 } where players.size <= max_players
 
 pub fn Hotel.seat_of(self, player_id: Str) -> Seat? {

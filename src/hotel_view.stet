@@ -7,6 +7,7 @@ import ./access
 import ./hand { Hand }
 import ./hotel { Hotel, Player }
 import ./logbook { Entry }
+import ./rematch
 import ./state { State }
 
 pub data PlayerView { key id: Text, seat: Seat, name: Text, is_host: Bool, is_robot: Bool }
@@ -21,6 +22,7 @@ pub data GameView {
   is_over: Bool,
   winners: List<Seat>,
   logbook: List<Entry>,
+  rematch_host: Text?,
   my_seat: Seat,
   my_lucky: List<LuckyNumber>,
   my_cards: List<Card>,
@@ -48,7 +50,7 @@ export query get(user: User, db: State, code: Text) -> HotelView {
     my_seat: hotel.seat_of(user.id),
     is_hosting: hotel.host_id == user.id,
     is_dealt: hotel.game is not none,
-    game: game_of(hotel, user.id, access.own_hand(db, user.id, code), logbook.newest(db, code)),
+    game: game_of(db, user.id, code, hotel),
   }
 }
 
@@ -62,8 +64,8 @@ fn players_of(hotel: Hotel) -> List<PlayerView> {
   players
 }
 
-fn game_of(hotel: Hotel, user_id: Str, own_hand: Hand?, entries: [Entry]) -> GameView? {
-  (game, hand) = (try hotel.game, try own_hand)
+fn game_of(db: State, user_id: Str, code: Str, hotel: Hotel) -> GameView? {
+  (game, hand) = (try hotel.game, try access.own_hand(db, user_id, code))
   GameView {
     turn: game.turn,
     current: game.current,
@@ -73,7 +75,8 @@ fn game_of(hotel: Hotel, user_id: Str, own_hand: Hand?, entries: [Entry]) -> Gam
     resigned: game.resigned,
     is_over: game.is_over(),
     winners: game.winners(),
-    logbook: entries,
+    logbook: logbook.newest(db, code),
+    rematch_host: rematch.waiting_host(db, hotel),
     my_seat: try hotel.seat_of(user_id),
     my_lucky: hand.lucky.list(),
     my_cards: hand.cards(),

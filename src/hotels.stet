@@ -43,23 +43,23 @@ fn standing(hotel: Hotel, user_id: Str) -> Standing {
 
 // Returns the new hotel's code. A transaction can't draw random numbers, so that comes first.
 export mutation open(_user: User, name: HotelName, pace: Pace) -> After<Opening, Text> {
-  After(Opening { code: codes.from_bytes(Random.bytes(codes.length)), name, pace })
+  After(Opening { code: random_code(), name, pace })
 }
 
 data Opening { code: Text, name: HotelName, pace: Pace }
 
 Opening is backend.Change {
   fn save(self, _user: User, edit db: State, edit tx: Tx) -> Text {
-    if db.hotels.has(@code) { fail calls.invalid("That didn't work. Please try again.") }
-    host = access.new_player(db, tx.user_id)
-    db.hotels.insert(@code, Hotel {
-      name: @name,
-      host_id: tx.user_id,
-      pace: @pace,
-      changed: tx.now,
-      players: [host],
-    })
-
+    add(edit db, tx, @code, @name, @pace, robots: [])
     @code
   }
+}
+
+pub fn random_code() -> Text { codes.from_bytes(Random.bytes(codes.length)) }
+
+// Opens a hotel whose host is the user.
+pub fn add(edit db: State, tx: Tx, code: Str, name: HotelName, pace: Pace, robots: [Player]) {
+  if db.hotels.has(code) { fail calls.invalid("That didn't work. Please try again.") }
+  players = [access.new_player(db, tx.user_id)] + robots
+  db.hotels.insert(code, Hotel { name, host_id: tx.user_id, pace, players, changed: tx.now })
 }

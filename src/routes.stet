@@ -9,6 +9,7 @@ import ./hotel_view
 import ./hotels
 import ./lobby
 import ./people
+import ./rematch
 import ./reset
 import ./robots
 import ./state { database }
@@ -30,6 +31,7 @@ pub fn add(edit router: backend.Router) {
   hotels.add_routes(edit router)
   lobby.add_routes(edit router)
   people.add_routes(edit router)
+  rematch.add_routes(edit router)
   reset.add_routes(edit router)
   turns.add_routes(edit router)
   backend.add_sign_out(edit router, database)

@@ -4,6 +4,7 @@ import ../../share/guests { move_all, unused, vacancies }
 import ../../src/absence
 import ../../src/hotel_view { GameView, HotelView }
 import ./building { Building, Trails, Vacancy }
+import ./finale { Finale }
 import ./front_desk { FrontDesk, Plan }
 import ./hand_view { Hand }
 import ./sidebar { Logbook, Scores }
@@ -31,6 +32,7 @@ pub view GameTable(hotel: HotelView, game: GameView) {
         </div>
       </header>
       <Board hotel={hotel} game={game}/>
+      if game.is_over { <Finale hotel={hotel} game={game}/> }
     </div>
     <aside class="stack">
       <Scores hotel={hotel} game={game}/>
