@@ -1,4 +1,5 @@
 // Scenes run the real main on a simulated network, disk and clock.
+import test_tabs { css, open_tab, wait }
 import server/scenarios
 import ./account { joined }  // so that stet eval has it
 
@@ -13,4 +14,24 @@ pub fn play(scene: fn()) {
   ]
 
   scenarios.run(main, settings: settings, scene)
+}
+
+test "a visitor watches the cards at work, and then tries them" with scenarios, test_tabs {
+  play(() => {
+    tab = open_tab("/")
+    wait(7s)
+    expect tab.texts(css(".window.occupied")) == ["48", "30", "12", "20", "4", "6"]
+
+    tab.click("How to play")
+    for _ in 0..2 { tab.click(css("[data-card=double]")) }
+    expect tab.texts(css(".window.occupied")) == ["36", "20", "4", "8"]
+    expect tab.texts(css(".room-number")) == ["56", "92"]
+
+    // The first guest is then in room 2^64 + 1, which a browser's own numbers would round.
+    for _ in 2..64 { tab.click(css("[data-card=double]")) }
+    tab.click(css("[data-card=next_door]"))
+    expect tab.texts(css(".room-number"))[0] == "18,446,744,073,709,551,617"
+    tab.click("Start over")
+    expect tab.count(css(".window.occupied")) == 6
+  })
 }

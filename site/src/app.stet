@@ -2,25 +2,29 @@
 // import that file here.
 import calls { CallError }
 import site
-import ./layout { VisitorLayout }
+import ./layout { Layout, TopBar }
 import ./account_screen
 import ./home_screen
 import ./hotel_screen
 import ./people_screen
 import ./reset_screens
-import ./sign_in { SignInForm }
+import ./rules_screen
+import ./welcome { Welcome }
 
 // The page's settings, which an ordinary app leaves as they are.
 const config = site.Config {}
 
 // This takes a screen's place if there's no such address, or if a query that the screen awaits is
 // refused.
-view ErrorPage(error: CallError) at else in VisitorLayout {
+view ErrorPage(error: CallError) at else in Layout {
   // If a session has just ended, the layout is already offering a sign-in.
   if error.kind is :signed_out and not Server.session_ended {
-    <SignInForm/>
+    <Welcome/>
   } else {
-    <h1>{error.message}</h1>
-    <a href="/">"Back to your hotels"</a>
+    <TopBar/>
+    <main class="flow narrow">
+      <h1>{error.message}</h1>
+      <a href="/">"Back to your hotels"</a>
+    </main>
   }
 }

@@ -29,6 +29,7 @@ pub view GameTable(hotel: HotelView, game: GameView) {
             }
             <button class="ghost" on.click={resign(hotel.code)}>"Resign"</button>
           }
+          <a class="button ghost" href="/rules?hotel={hotel.code}">"How to play"</a>
         </div>
       </header>
       <Board hotel={hotel} game={game}/>

@@ -12,7 +12,10 @@ view HomeScreen() at "/" in MemberLayout {
   live listings = await Server.hotels.mine()
 
   <main class="flow">
-    <h1>"Your hotels"</h1>
+    <header>
+      <h1>"Your hotels"</h1>
+      <a class="button ghost" href="/rules">"How to play"</a>
+    </header>
     <div class="home">
       <div class="stack">
         if @listings.current.is_empty() {

@@ -18,7 +18,7 @@ pub view Lobby(hotel: HotelView) {
         if hotel.my_seat is none { "You're invited to" } else { "Welcome to" }
       </p>
       <h1>{hotel.name}</h1>
-      <p>{hotel.pace.label}</p>
+      <p>"{hotel.pace.label} · " <a href="/rules?hotel={hotel.code}">"How to play"</a></p>
     </hgroup>
     if hotel.my_seat is not none { <Invitation code={hotel.code}/> }
     <div class="card stack">
