@@ -8,6 +8,9 @@
   --card: #171f3a;
   --popover: #1c2545;
   --muted: #202a4c;
+  --muted-foreground: #a9b2d2;
+  --secondary: #2a3560;
+  --accent: #2a3560;
   --border: #2d385f;
   --brass: #e8b954;
   --ivory: #f7efdc;
@@ -32,6 +35,8 @@
 .top-bar a { display: flex; align-items: center; gap: .5rem; color: inherit; text-decoration: none }
 .top-bar .wordmark { margin-inline-end: auto; color: var(--brass); font: 600 1.1rem var(--font-heading) }
 .top-bar .account span { max-width: 12rem; overflow: hidden; text-overflow: ellipsis; white-space: nowrap }
+
+.flow > section { border-color: var(--border) }
 
 .eyebrow {
   color: var(--brass);

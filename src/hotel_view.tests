@@ -4,7 +4,7 @@ import server/scenarios { becomes_true }
 import ./account { joined }
 import ./dealing { game_seen_by, start_game }
 import ./main { play }
-import ./turns { Duel, play_out, start_duel }
+import ./turns { Duel, plain_move, play_out, start_duel }
 
 with scenarios, test_tabs
 
@@ -66,9 +66,30 @@ test "a finished game shows every guest, each checkout and the winner, but no un
     name = ["ann", "bo", "cy"][winner]
     used = game.checked_out.filter(guest => guest.seat == winner).map(guest => "{guest.room}")
     expect tab.is_visible("{name} wins")
+    expect tab.is_visible("{name} checked out of {used[0]} and {used[1]}")
     expect tab.texts(css("li.seat-{winner} .key")) == used + ["?"]
     expect tab.texts(css("li.seat-{winner} small")) == ["2 of 2 checkouts"]
     expect tab.count(css(".logbook .checkout")) == game.checked_out.size
     expect_drawn(tab, game.guests)
+  })
+}
+
+test "a checkout is announced as it happens, and not again after a reload" {
+  play(() => {
+    players = [joined("ann"), joined("bo")]
+    code = start_game(players)
+    tab = players[0].open_tab("/hotels/{code}")
+    var game = game_seen_by(players[0], code)
+    while game.checked_out.is_empty() {
+      players[game.current].send(plain_move(players[game.current], code))
+      game = game_seen_by(players[0], code)
+    }
+
+    guest = game.checked_out[0]
+    news = "{["Your cat", "bo's bird"][guest.seat]} checked out of lucky room {guest.room}!"
+    expect becomes_true(2s, () => tab.texts(css(".toast")).any(toast => toast.contains(news)))
+    tab.reload()
+    expect tab.count(css(".toast")) == 0
+    expect players[guest.seat].open_tab("/hotels/{code}").count(css(".window.lucky")) == 2
   })
 }

@@ -3,7 +3,7 @@
   --ledge: #8d4a5c;
   --glass: #1b1533;
   --pier: max(1.5px, 2cqw - 6px);
-  --token-size: min(2rem, 7.4cqw);
+  --token-size: clamp(1.65rem, 4cqw, 2rem);
   container-type: inline-size;
   direction: ltr;
   font-variant-numeric: tabular-nums;
@@ -17,8 +17,7 @@
   align-content: end;
   justify-items: center;
   gap: .25rem;
-  min-height: 5rem;
-  padding: .4rem;
+  padding: 0 .4rem .4rem;
 }
 /* The walls go on up, with a hint of more windows. */
 .upstairs::before {
@@ -39,8 +38,8 @@
   flex-wrap: wrap;
   justify-content: center;
   gap: .25rem;
-  min-height: 1.8rem;
-  max-height: 8rem;
+  align-content: safe end;
+  height: 3.85rem;  /* This is fixed, so that a preview never moves the cards under the pointer. */
   margin: 0;
   padding: 0;
   overflow-y: auto;

@@ -1,5 +1,6 @@
 // A game, as one of its players sees it.
 import widgets/dialog
+import widgets/toasts
 import ../../share/guests { move_all, unused, vacancies }
 import ../../src/absence
 import ../../src/hotel_view { GameView, HotelView }
@@ -13,6 +14,17 @@ import ./wording
 
 pub view GameTable(hotel: HotelView, game: GameView) {
   live headline = wording.headline(hotel, game)
+  var announced = game.checked_out.size
+
+  task announce_checkouts {
+    restart on game.checked_out.size
+
+    for i, guest in game.checked_out {
+      if i >= @announced { toasts.show(wording.checkout(hotel, guest), kind: :success) }
+    }
+
+    @announced = game.checked_out.size
+  }
 
   <title>"{@headline} · {hotel.name}"</title>
   <main class="game">
@@ -32,6 +44,12 @@ pub view GameTable(hotel: HotelView, game: GameView) {
           <a class="button ghost" href="/rules?hotel={hotel.code}">"How to play"</a>
         </div>
       </header>
+      // On a phone the logbook is out of sight.
+      if game.logbook.first() is some(entry) and entry.event is :played(card, _, _) {
+        <p class="narrow-only muted last-card">
+          "{wording.subject(hotel, entry.seat)} played {card.title}. {card.rule}"
+        </p>
+      }
       <Board hotel={hotel} game={game}/>
       if game.is_over { <Finale hotel={hotel} game={game}/> }
     </div>

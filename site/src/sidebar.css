@@ -22,4 +22,5 @@
 .logbook ol { display: grid; gap: .6rem; max-height: 20rem; margin: 0; padding: 0; overflow-y: auto }
 .logbook li { display: flex; align-items: start; gap: .6rem; margin: 0; overflow-wrap: anywhere }
 .logbook li + li { color: var(--muted-foreground) }
+.logbook p { margin: 0 }
 .checkout { color: var(--brass); font-weight: 600 }
