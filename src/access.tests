@@ -7,12 +7,11 @@ import ./lobby { gather, seen_by }
 import ./main { play }
 import ./people { invited }
 import ./rematch
-import ./turns { plain_move }
+import ./turns { Duel, plain_move, start_duel }
 import ./absence
 
 // This fails if a user can see or change what's another's, or use what's only for staff. It finds
-// each export by itself, so keep it when you replace the example. If the app is meant to share
-// something, list that here.
+// each export by itself.
 test "each route keeps users apart" with scenarios {
   set_time_limit(5m)
   access_test.run(play, set_up_users, [
@@ -27,8 +26,7 @@ test "each route keeps users apart" with scenarios {
 }
 
 // The test above lets a `:shared` route send anything. This one plays a scene twice, changing only
-// a secret, and fails if any route then sends an outsider something different. Copy it for each
-// thing that your app hides, such as a private title or a bid.
+// a secret, and fails if any route then sends an outsider something different.
 test "only staff can tell what a member's email address is" with scenarios {
   set_time_limit(5m)
   two_worlds.run(play, worlds => {
@@ -39,6 +37,27 @@ test "only staff can tell what a member's email address is" with scenarios {
       () => admin.post_call(Server.people.invite("Ann", "ann@example.com", :member)),
       () => admin.post_call(Server.people.invite("Ann", "amy@example.com", :member)),
     )
+  })
+}
+
+test "neither an admin nor someone with the code can follow a game" with scenarios {
+  set_time_limit(5m)
+  two_worlds.run(play, worlds => {
+    Duel { code, first, second } = start_duel()
+    card = game_seen_by(first, code).my_cards[0]
+    outsiders = [joined("mal"), signed_in("admin"), anonymous()]
+    _ = worlds.secretly_either(
+      owner: second,
+      outsiders: outsiders,
+      () => first.post_call(Server.turns.play(code, 1, card, 3)),
+      () => first.post_call(Server.absence.resign(code)),
+    )
+
+    for outsider in outsiders {
+      _ = outsider.post_call(Server.turns.play(code, 2, card, 3))
+      _ = outsider.post_call(Server.absence.skip(code, 2))
+      _ = outsider.post_call(Server.lobby.leave(code))
+    }
   })
 }
 

@@ -1,7 +1,7 @@
 // The rules of play. A Game has only what every player may see, so a turn is told the lucky
 // numbers.
 import server/store
-import ../share/cards { Card }
+import ../share/cards { Card, destination }
 import ../share/guests { are_apart, Guest, move_all, unused, vacancies }
 import ../share/house_rules {
   CheckInRoom, checkouts_to_win, LuckyNumber, max_players, max_turns, min_players, Seat,
@@ -44,15 +44,32 @@ fn Game.seats(self) -> List<Seat> { List.filled_by(@player_count, seat => Seat(s
 
 pub fn Game.still_playing(self) -> List<Seat> { @seats().filter(seat => not @resigned.has(seat)) }
 
-pub fn Game.winners(self) -> List<Seat> { @seats().filter(seat => @has_won(seat)) }
+pub fn Game.winners(self) -> List<Seat> {
+  claim every seat: Seat {
+    result.has(seat) == (seat < @player_count and @has_won(seat))
+  }
+
+  @seats().filter(seat => @has_won(seat))
+}
 
 pub fn Game.is_over(self) -> Bool {
+  claim every seat: Seat {
+    if @has_won(seat) { result }
+  }
+
   @checked_out.any(guest => @has_won(guest.seat)) or @is_abandoned or @turn > max_turns
 }
 
 // Plays the current player's turn, and returns the guests who checked out. `lucky` has each seat's
 // numbers.
 pub fn Game.play(edit self, move: Move, lucky: [List<LuckyNumber>]) -> List<Guest> {
+  // A move is legal just when its room is empty once the card is played, or no room below ten is.
+  spec taken = (old @guests).map(guest => destination(move.card, guest.room.value()))
+  claim succeeds == match move.room {
+    some(number) => not taken.has(number)
+    none => every number in 1..10 { taken.has(number) }
+  }
+
   // Each guest goes where the card says. They check out if that's lucky, and otherwise stay there.
   claim if succeeds {
     every guest in old @guests {

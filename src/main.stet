@@ -17,6 +17,7 @@ import ./hotel_view
 import ./people
 import ./robots
 import ./routes
+import ./secrecy  // so that a release has to prove it
 import ./state { database }
 import ./turns
 
