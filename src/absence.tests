@@ -6,6 +6,8 @@ import ./dealing { game_seen_by, start_game }
 import ./main { play }
 import ./robots { start_with_robots }
 import ./turns { Duel, plain_move, start_duel }
+import ./hotels
+import ./lobby
 
 with scenarios
 
@@ -32,6 +34,35 @@ test "a late player can still play, and the next gets their full time" {
     first.send(plain_move(first, code))
     expect first.send(Server.absence.skip(code, 2)) fails e
       and e.message.contains("still have time")
+  })
+}
+
+test "at leisure, a turn lasts a day" {
+  play(() => {
+    (ann, bo) = (joined("ann"), joined("bo"))
+    code = ann.send(Server.hotels.open("The Ritz", :leisurely))
+    bo.send(Server.lobby.join(code))
+    ann.send(Server.dealing.deal(code))
+    waiting = if game_seen_by(ann, code).current == 0 { bo } else { ann }
+    wait(23h)
+    expect waiting.send(Server.absence.skip(code, 1)) fails e
+      and e.message.contains("still have time")
+    wait(1h)
+    waiting.send(Server.absence.skip(code, 1))
+  })
+}
+
+test "a resignation restarts the clock only if it passes the turn on" {
+  play(() => {
+    players = ["ann", "bo", "cy", "di"].map(name => joined(name))
+    code = start_game(players)
+    dealt = game_seen_by(players[0], code)
+    wait(1m)
+    players[(dealt.current + 1) % 4].send(Server.absence.resign(code))
+    expect game_seen_by(players[0], code).turn_ends == dealt.turn_ends
+    players[dealt.current].send(Server.absence.resign(code))
+    game = game_seen_by(players[0], code)
+    expect game.turn_ends >= dealt.turn_ends + 1m and game.current == (dealt.current + 2) % 4
   })
 }
 

@@ -51,3 +51,11 @@ test "the seats are fixed by the deal, and a latecomer can't watch" {
     expect seen_by(cy, code).game is none
   })
 }
+
+test "any seat may go first" {
+  play(() => {
+    people = ["ann", "bo", "cy"].map(name => joined(name))
+    first_seats = List.filled_by(20, _ => game_seen_by(people[0], start_game(people)).current)
+    expect Set.of(first_seats).size == 3
+  })
+}

@@ -47,6 +47,7 @@ test "a rival's turn appears without a reload" {
     (tab, game) = (second.open_tab("/hotels/{code}"), game_seen_by(first, code))
     (rival, card) = (["ann", "bo"][game.my_seat], game.my_cards[2])
     expect tab.title() == "{rival}'s turn · The Ritz"
+    expect tab.texts(css("li.current strong")) == [rival]
     first.send(Server.turns.play(code, 1, card, 7))
     expect becomes_true(2s, () => tab.is_visible("Your turn"))
     expect tab.texts(css(".logbook li")) == ["{rival} played {card.title} and took room 7."]

@@ -32,6 +32,9 @@ test "a visitor watches the cards at work, and then tries them" with scenarios, 
     tab.click(css("[data-card=next_door]"))
     expect tab.texts(css(".room-number"))[0] == "18,446,744,073,709,551,617"
     tab.click("Start over")
-    expect tab.count(css(".window.occupied")) == 6
+    for card in ["next_door", "next_door", "double"] { tab.click(css("[data-card={card}]")) }
+    expect tab.texts(css(".window.occupied"))[0] == "50" and tab.count(css(".room-number")) == 0
+    tab.click(css("[data-card=next_door]"))
+    expect tab.texts(css(".room-number")) == ["51"]
   })
 }

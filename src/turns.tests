@@ -140,6 +140,8 @@ test "a card is previewed, and only the rooms that it leaves empty are offered" 
       destination = [5, 7, 14, 8, 7, 3, 7, 14, 3][Int(card)]
       choose(tab, card)
       expect tab.texts(css(".window.occupied")) == ["{destination}"]
+      expect tab.attribute(css(".trails line"), "x1") == "35%"
+      expect tab.attribute(css(".trails line"), "x2") == "{destination % 10 * 10 - 5}%"
       expect tab.count(css(".vacancy")) == if destination < 10 { 8 } else { 9 }
       expect not tab.is_visible("Check into room {destination}")
       expect tab.is_disabled("Ring the bell")
