@@ -16,7 +16,12 @@ h1 { margin: 0; color: var(--ivory); font-size: 1.75rem }
 .controls { display: grid; grid-template-columns: minmax(0, 1fr) 15rem; gap: 1rem }
 
 @media (width < 44rem) {
-  .controls { grid-template-columns: minmax(0, 1fr) }
+  .controls { display: flex; flex-direction: column }
+  .game header { gap: 0 }
+  .game header .row { gap: 0 }
+  .game h1 { font-size: 1.4rem }
+  .game .eyebrow { display: none }
+  .last-card { min-height: 2lh }
 }
 
 @media (width < 60rem) {

@@ -39,7 +39,7 @@ pub view GameTable(hotel: HotelView, game: GameView) {
             if hotel.players.get(game.current)?.is_robot == false {
               <TurnClock hotel={hotel} game={game}/>
             }
-            <button class="ghost" on.click={resign(hotel.code)}>"Resign"</button>
+            <button class="ghost" on.click={await resign(hotel.code)}>"Resign"</button>
           }
           <a class="button ghost" href="/rules?hotel={hotel.code}">"How to play"</a>
         </div>
@@ -64,9 +64,7 @@ fn is_taking_part(game: GameView) -> Bool {
   not game.is_over and not game.resigned.has(game.my_seat)
 }
 
-action resign(code: Text) {
-  skip if running
-
+fn resign(code: Text) {
   is_sure = await dialog.confirm(
     "Resign?",
     detail: "You can still watch, but you can't rejoin this game or win it.",

@@ -40,3 +40,8 @@
   font-size: .78rem;
   font-weight: 600;
 }
+
+@media (width < 44rem) {
+  .playing-card { min-height: 0; padding-inline: .5rem }
+  .rule { font-size: .72rem }
+}

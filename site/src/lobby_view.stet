@@ -94,9 +94,7 @@ view PlayerRow(hotel: HotelView, player: PlayerView) {
 }
 
 view HostButtons(hotel: HotelView) {
-  action close() {
-    skip if running
-
+  fn close() {
     detail = "Everyone loses their seat, and the code stops working."
     if await dialog.confirm(
       "Close {hotel.name}?",
@@ -127,6 +125,6 @@ view HostButtons(hotel: HotelView) {
       <Icon name={icons.bot}/>
       "Add a robot"
     </button>
-    <button class="ghost end" on.click={close()}>"Close the hotel"</button>
+    <button class="ghost end" on.click={await close()}>"Close the hotel"</button>
   </div>
 }
