@@ -34,7 +34,12 @@ pub fn Guest.is_in_any(self, numbers: [LuckyNumber]) -> Bool {
   numbers.any(number => @is_in(number))
 }
 
-pub fn Guest.moved_by(self, card: Card) -> Guest { Guest { ..self, room: card.move(@room) } }
+pub fn Guest.moved_by(self, card: Card) -> Guest {
+  claim result.room.value() == cards.destination(card, @room.value())
+  claim result.seat == @seat and result.arrived == @arrived
+
+  Guest { ..self, room: card.move(@room) }
+}
 
 pub fn move_all(guests: [Guest], card: Card) -> List<Guest> {
   claim if are_apart(guests) { are_apart(result) }
