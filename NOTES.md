@@ -26,7 +26,21 @@
 3. A new guest checks into an empty room below ten.
 4. Only the player whose turn it is can play, with a card that they hold, and nobody plays a turn twice.
 5. Only the host deals, and only once. Everyone gets three different lucky numbers, which never change.
-6. A guest checks out only from one of their owner's unused lucky numbers, and always does on reaching one, whoever played the card.
+6. A guest checks out only from one of their owner's unused lucky numbers, and always does on reaching one, whoever played the card, unless their owner has resigned.
 7. Nobody is told another player's lucky number until it has been used for a checkout.
 8. Two checkouts win, and nothing else does. A game that's over never changes.
 9. The record of a turn is never changed.
+
+## Other rules
+
+- Lucky numbers are from 21 to 50. Two players may be dealt the same one.
+- Each player has their own shuffled deck of the nine cards, and holds three. A played card goes to the bottom.
+- The first player is drawn by lot, and play goes round in the order that seats were taken.
+- A turn lasts two minutes or a day, as the host chose. A late player can still play until a rival skips them. No mail says whose turn it is.
+- A player who resigns can still watch. Their guests go on moving.
+- A game ends with no winner if only one player is left, or only robots.
+- A robot plays after three seconds, and knows only what a person in its seat would.
+- Before the deal, the host can close the hotel but can't leave it. Someone who is removed can come back with the code.
+- Whoever first asks for a rematch hosts it, with the same name, pace and robots. The others choose whether to join.
+- Nobody can be in more than 20 unfinished hotels at once.
+- The first screen shows a player's last 20 finished games, and a logbook its last 40 entries.
