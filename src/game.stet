@@ -42,7 +42,33 @@ pub fn Game.has_won(self, seat: Int) -> Bool {
 
 fn Game.seats(self) -> List<Seat> { List.filled_by(@player_count, seat => Seat(seat)) }
 
-pub fn Game.still_playing(self) -> List<Seat> { @seats().filter(seat => not @resigned.has(seat)) }
+pub spec fn Game.is_playing(self, seat: Seat) -> Bool {
+  seat < @player_count and not @resigned.has(seat)
+}
+
+pub fn Game.still_playing(self) -> List<Seat> {
+  claim every seat: Seat { result.has(seat) == @is_playing(seat) }
+
+  @seats().filter(seat => not @resigned.has(seat))
+}
+
+spec fn Game.has_two_playing(self) -> Bool {
+  any a: Seat {
+    any b: Seat { a != b and @is_playing(a) and @is_playing(b) }
+  }
+}
+
+// Whether the turn is with the nearest player after `last` who hasn't resigned, if there is one.
+spec fn Game.has_passed_on_from(self, last: Seat) -> Bool {
+  every seat: Seat {
+    if @is_playing(seat) {
+      @is_playing(@current) and places_round(last, @current) <= places_round(last, seat)
+    }
+  }
+}
+
+// How far it is round a full table from one seat to another. A seat is farthest from itself.
+spec fn places_round(from: Seat, to: Seat) -> Int { (to - from - 1 + max_players) % max_players }
 
 pub fn Game.winners(self) -> List<Seat> {
   claim every seat: Seat {
@@ -56,6 +82,9 @@ pub fn Game.is_over(self) -> Bool {
   claim every seat: Seat {
     if @has_won(seat) { result }
   }
+
+  // With no winner, it's over just when it has been abandoned or has had all of its turns.
+  claim if every seat: Seat { not @has_won(seat) } { result == (@is_abandoned or @turn > 1_000) }
 
   @checked_out.any(guest => @has_won(guest.seat)) or @is_abandoned or @turn > max_turns
 }
@@ -92,6 +121,12 @@ pub fn Game.play(edit self, move: Move, lucky: [List<LuckyNumber>]) -> List<Gues
     @guests.last() is some(guest) and guest.seat == old @current and guest.room.value() == number
   }
 
+  // Play then passes on. Nobody resigns or comes back, and the game isn't abandoned.
+  claim if succeeds { @turn == old @turn + 1 and @has_passed_on_from(old @current) }
+  claim @player_count == old @player_count and @resigned == old @resigned
+  claim @is_abandoned == old @is_abandoned
+  claim if fails { identical(self, old self) }
+
   var staying = move_all(@guests, move.card)
   check_room(staying, move.room)
   leaving = @remove_lucky(edit staying, lucky)
@@ -106,6 +141,9 @@ pub fn Game.play(edit self, move: Move, lucky: [List<LuckyNumber>]) -> List<Gues
 }
 
 pub fn Game.end_turn(edit self) {
+  claim @turn == old @turn + 1 and @has_passed_on_from(old @current)
+  claim identical(self, Game { ..old self, turn: @turn, current: @current })
+
   playing = @still_playing()
   @turn += 1
   @current = playing.first_where(seat => seat > @current) else playing.first() else @current
@@ -113,6 +151,20 @@ pub fn Game.end_turn(edit self) {
 
 // Their guests stay in the hotel and go on moving, but no longer check out.
 pub fn Game.resign(edit self, seat: Seat) {
+  claim @resigned == old @resigned + [seat] and @player_count == old @player_count
+  claim @guests == old @guests and @checked_out == old @checked_out
+
+  // Play passes on just if it was their turn.
+  claim if old @current == seat {
+    @turn == old @turn + 1 and @has_passed_on_from(seat)
+  } else {
+    @turn == old @turn and @current == old @current
+  }
+
+  // The game goes on for as long as two players are left, and never waits for the one who has gone.
+  claim @is_abandoned == (old @is_abandoned or not @has_two_playing())
+  claim @is_over() or @current != seat
+
   @resigned.push(seat)
   if @current == seat { @end_turn() }
   if @still_playing().size < min_players { @abandon() }

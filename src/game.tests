@@ -68,6 +68,25 @@ test "the guests of a player who has resigned still move, but don't check out" {
   expect shown(game.guests) == "1:24 0:1" and game.current == 2 and not game.is_over()
 }
 
+test "play goes round a full table, past those who have resigned, until one player is left" {
+  var game = Game(6, first: 4), order = List<Seat>()
+  game.resign(0)
+  game.resign(2)
+  for _ in 0..4 {
+    game.end_turn()
+    order.push(game.current)
+  }
+
+  expect order == [5, 1, 3, 4] and game.turn == 5
+  for next in [5, 1, 3] {
+    expect not game.is_over()
+    game.resign(game.current)
+    expect game.current == next
+  }
+
+  expect game.is_over() and game.winners().is_empty()
+}
+
 test "the longest game keeps its guests apart, and ends with no winner" {
   set_time_limit(2m)
   var game = Game(6, 0)

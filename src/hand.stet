@@ -14,6 +14,13 @@ pub fn Hand.cards(self) -> List<Card> { @deck.first_items(cards_held).list() }
 pub fn Hand.play(edit self, card: Card) -> Bool {
   claim result == any i in 0..3 { (old @deck).get(i) == card }
   claim @lucky == old @lucky and is_permutation(@deck, old @deck)
+  claim if result {
+    any i in 0..3 {
+      (old @deck).get(i) == card and @deck == (old @deck).without(i) + [card]
+    }
+  } else {
+    @deck == old @deck
+  }
 
   position = @cards().find(card) else return false
   played = @deck.remove(position)

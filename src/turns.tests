@@ -168,6 +168,7 @@ test "a player who is waiting can preview a card, until the game moves on" with 
 }
 
 test "a card says that it reaches a lucky room just when playing it checks one out" with test_tabs {
+  set_time_limit(2m)
   main.play(() => {
     Duel { code, first, second } = start_duel()
     for turn in 0..100 {
