@@ -89,15 +89,19 @@ pub fn Game.is_over(self) -> Bool {
   @checked_out.any(guest => @has_won(guest.seat)) or @is_abandoned or @turn > max_turns
 }
 
-// Plays the current player's turn, and returns the guests who checked out. `lucky` has each seat's
-// numbers.
-pub fn Game.play(edit self, move: Move, lucky: [List<LuckyNumber>]) -> List<Guest> {
-  // A move is legal just when its room is empty once the card is played, or no room below ten is.
-  spec taken = (old @guests).map(guest => destination(move.card, guest.room.value()))
-  claim succeeds == match move.room {
+// A move is legal just when its room is empty once the card is played, or no room below ten is.
+pub spec fn Game.has_room_for(self, move: Move) -> Bool {
+  taken = @guests.map(guest => destination(move.card, guest.room.value()))
+  match move.room {
     some(number) => not taken.has(number)
     none => every number in 1..10 { taken.has(number) }
   }
+}
+
+// Plays the current player's turn, and returns the guests who checked out. `lucky` has each seat's
+// numbers.
+pub fn Game.play(edit self, move: Move, lucky: [List<LuckyNumber>]) -> List<Guest> {
+  claim succeeds == (old self).has_room_for(move)
 
   // Each guest goes where the card says. They check out if that's lucky, and otherwise stay there.
   claim if succeeds {
@@ -138,6 +142,13 @@ pub fn Game.play(edit self, move: Move, lucky: [List<LuckyNumber>]) -> List<Gues
   @checked_out.extend(leaving)
   @end_turn()
   leaving
+}
+
+// Returns the game as `play` would leave it, or none if the move isn't legal.
+pub fn Game.after_playing(self, move: Move, lucky: [List<LuckyNumber>]) -> Game? {
+  var game = copy self
+  _ = game.play(move, lucky) catch _ { return none }
+  game
 }
 
 pub fn Game.end_turn(edit self) {

@@ -10,17 +10,22 @@ pub data Hand { lucky: [LuckyNumber; 3], deck: List<Card> }
 
 pub fn Hand.cards(self) -> List<Card> { @deck.first_items(cards_held).list() }
 
+pub spec fn Hand.holds(self, card: Card) -> Bool {
+  any i in 0..3 { @deck.get(i) == card }
+}
+
+// Whether this is `earlier`, with a card that it held moved to the bottom.
+pub spec fn Hand.is_left_by(self, earlier: Hand, card: Card) -> Bool {
+  @lucky == earlier.lucky and any i in 0..3 {
+    earlier.deck.get(i) == card and @deck == earlier.deck.without(i) + [card]
+  }
+}
+
 // Puts the card at the bottom of the deck, which draws the next. Returns false if it isn't held.
 pub fn Hand.play(edit self, card: Card) -> Bool {
-  claim result == any i in 0..3 { (old @deck).get(i) == card }
+  claim result == (old self).holds(card)
   claim @lucky == old @lucky and is_permutation(@deck, old @deck)
-  claim if result {
-    any i in 0..3 {
-      (old @deck).get(i) == card and @deck == (old @deck).without(i) + [card]
-    }
-  } else {
-    @deck == old @deck
-  }
+  claim if result { @is_left_by(old self, card) } else { @deck == old @deck }
 
   position = @cards().find(card) else return false
   played = @deck.remove(position)
