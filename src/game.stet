@@ -151,6 +151,39 @@ pub fn Game.after_playing(self, move: Move, lucky: [List<LuckyNumber>]) -> Game?
   game
 }
 
+// Whether the same guests land on a number of their owner's, with either set of lucky numbers.
+pub spec fn Game.lands_alike(
+  self,
+  move: Move,
+  a: [List<LuckyNumber>],
+  b: [List<LuckyNumber>],
+) -> Bool {
+  every guest in @guests {
+    number = destination(move.card, guest.room.value())
+    is_dealt(a, guest.seat, number) == is_dealt(b, guest.seat, number)
+  }
+}
+
+// A lucky number makes no difference to a turn, unless one of its owner's guests lands on it.
+pub proof fn Game.ignores_unreached_numbers(
+  self,
+  move: Move,
+  a: [List<LuckyNumber>],
+  b: [List<LuckyNumber>],
+) {
+  claim if @after_playing(move, a) returns with_a and @after_playing(move, b) returns with_b {
+    if @lands_alike(move, a, b) { with_a == with_b }
+  }
+
+  if @lands_alike(move, a, b) {
+    moved = move_all(@guests, move.card)
+    prove every guest in moved { @is_lucky(guest, a) == @is_lucky(guest, b) }
+    prove moved.filter(guest => @is_lucky(guest, a)) == moved.filter(guest => @is_lucky(guest, b))
+    prove moved.filter(guest => not @is_lucky(guest, a))
+      == moved.filter(guest => not @is_lucky(guest, b))
+  }
+}
+
 pub fn Game.end_turn(edit self) {
   claim @turn == old @turn + 1 and @has_passed_on_from(old @current)
   claim identical(self, Game { ..old self, turn: @turn, current: @current })
@@ -217,7 +250,7 @@ fn Game.remove_lucky(self, edit guests: List<Guest>, lucky: [List<LuckyNumber>])
 
 fn Game.is_lucky(self, guest: Guest, lucky: [List<LuckyNumber>]) -> Bool {
   spec number = guest.room.value()
-  spec is_owners = lucky.get(guest.seat) is some(own) and (any n in own { n == number })
+  spec is_owners = is_dealt(lucky, guest.seat, number)
   spec is_used = any other in @checked_out {
     other.seat == guest.seat and other.room.value() == number
   }
@@ -226,4 +259,8 @@ fn Game.is_lucky(self, guest: Guest, lucky: [List<LuckyNumber>]) -> Bool {
 
   numbers = lucky.get(guest.seat) else return false
   guest.is_in_any(unused(numbers, guest.seat, @checked_out)) and not @resigned.has(guest.seat)
+}
+
+spec fn is_dealt(lucky: [List<LuckyNumber>], seat: Seat, number: Int) -> Bool {
+  lucky.get(seat) is some(own) and any n in own { n == number }
 }

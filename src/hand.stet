@@ -16,9 +16,8 @@ pub spec fn Hand.holds(self, card: Card) -> Bool {
 
 // Whether this is `earlier`, with a card that it held moved to the bottom.
 pub spec fn Hand.is_left_by(self, earlier: Hand, card: Card) -> Bool {
-  @lucky == earlier.lucky and any i in 0..3 {
-    earlier.deck.get(i) == card and @deck == earlier.deck.without(i) + [card]
-  }
+  position = earlier.deck.find(card) else return false
+  position < 3 and @deck == earlier.deck.without(position) + [card] and @lucky == earlier.lucky
 }
 
 // Puts the card at the bottom of the deck, which draws the next. Returns false if it isn't held.

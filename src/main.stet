@@ -24,8 +24,8 @@ import ./turns
 // No other code can look inside a saved hand.
 claim never uses private_rows.read_as except [access.own_hand, state.State.rules]
 
-// And only these can ask for one. Of them, only the first returns anything.
-claim never uses access.own_hand except [hotel_view.get, robots.keep_playing, turns.take_turn]
+// And only these can ask for one. secrecy.stet has a proof about each.
+claim never uses access.own_hand except [hotel_view.get, robots.choose_move, turns.take_turn]
 
 fn main() {
   system.private_file_modes()  // so that this machine's other users can't read what it saves

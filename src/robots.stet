@@ -2,6 +2,8 @@
 import server/backend { Tx }
 import server/jobs
 import ./access
+import ./game { Game, Move }
+import ./hotel { Player }
 import ./state { database, State }
 import ./strategy
 import ./turns
@@ -12,11 +14,20 @@ pub fn keep_playing() {
 }
 
 fn take_turn(edit db: State, edit tx: Tx, code: Str) {
-  hotel = db.hotels.get(code) else panic("a row that's due is there")
-  (some(robot), some(game)) = (hotel.robot_to_play(), hotel.game) else panic("a robot is due")
-  hand = access.own_hand(db, robot.id, code) else panic("every player is dealt a hand")
-  move = strategy.choose(game, hand.cards(), hand.lucky) else panic("a hand has cards")
-  turns.take_turn(edit db, robot.id, code, game.turn, move, tx.now) catch _ {
+  (robot, game) = due_to_play(db, code)
+  turns.take_turn(edit db, robot.id, code, game.turn, choose_move(db, code), tx.now) catch _ {
     panic("a robot only makes legal moves")
   }
+}
+
+pub fn choose_move(db: State, code: Str) -> Move {
+  (robot, game) = due_to_play(db, code)
+  hand = access.own_hand(db, robot.id, code) else panic("every player is dealt a hand")
+  strategy.choose(game, hand.cards(), hand.lucky) else panic("a hand has cards")
+}
+
+fn due_to_play(db: State, code: Str) -> (Player, Game) {
+  hotel = db.hotels.get(code) else panic("a row that's due is there")
+  (some(robot), some(game)) = (hotel.robot_to_play(), hotel.game) else panic("a robot is due")
+  (robot, game)
 }

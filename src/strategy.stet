@@ -7,6 +7,11 @@ import ./game { Game, Move }
 
 // Returns none if there's no card to play.
 pub fn choose(game: Game, held: [Card], own_lucky: [LuckyNumber]) -> Move? {
+  claim match result {
+    some(move) => held.has(move.card) and game.has_room_for(move)
+    none => held.is_empty()
+  }
+
   lucky = unused(own_lucky, game.current, game.checked_out)
   own_guests = game.guests.filter(guest => guest.seat == game.current)
   card = try held.max_by(it => worth(move_all(own_guests, it), lucky))
