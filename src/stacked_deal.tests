@@ -1,0 +1,75 @@
+// Lets a scene choose what's dealt. The real main runs, but the shuffle gets the answers that are
+// listed in the setting DRAWS in place of random ones.
+import json { Json }
+import server/scenarios { start }
+import ../share/cards { Card }
+import ../share/house_rules { highest_lucky, lowest_lucky, max_players }
+import ./account { joined }
+import ./dealing { game_seen_by, start_game }
+import ./hand { Hand }
+import ./main
+
+// Like `main.play`, but every deal gives these hands in order of seat, and the host goes first.
+pub fn play_with_hands(hands: [Hand], scene: fn()) {
+  scenarios.run(stacked_main, settings: main.scene_settings() + [setting_for(hands)], scene)
+}
+
+// Restarts that server, so that later deals give these hands.
+pub fn restack(hands: [Hand]) { start([setting_for(hands)]) }
+
+fn stacked_main() -> u8 {
+  draws = json.try_decode<List<Draw>>(Env.get("DRAWS") else "") else panic("DRAWS is set")
+  with Random = Dealer { draws } { main.main() }
+}
+
+data Draw is Json { choices: Int, answer: Int }
+
+shared type Dealer { draws: List<Draw>, next: Int = 0 }
+
+Dealer is Random {
+  forward bytes
+
+  fn below(edit self, n: Int) -> Int {
+    draw = copy @draws[@next]
+    if draw.choices != n { return Random.below(n) }  // This isn't the deal's.
+    @next = (@next + 1) % @draws.size
+    draw.answer
+  }
+}
+
+fn setting_for(hands: [Hand]) -> Text {
+  var draws = List<Draw>()
+  for seat in 0..max_players {
+    hand = hands[seat % hands.size]
+    lucky = hand.lucky.map(number => number - lowest_lucky)
+    unlucky = List.filled_by(highest_lucky - lowest_lucky + 1, i => i).filter(i => not lucky.has(i))
+    draws += shuffle_into(lucky + unlucky) + shuffle_into(hand.deck.map(card => Int(card)))
+  }
+
+  first_player = Draw { choices: 60, answer: 0 }
+  "DRAWS={json.encode(draws + [first_player])}"
+}
+
+// A shuffle puts each item somewhere among the earlier ones. `order` lists where each one began.
+fn shuffle_into(order: [Int]) -> List<Draw> {
+  List.filled_by(order.size, item => Draw {
+    choices: item + 1,
+    answer: order.filter(other => other <= item).find(item) else panic("every item is listed"),
+  })
+}
+
+test "each seat gets the hand that was drawn for it" with scenarios {
+  hands = [
+    Hand { lucky: [21, 34, 50], deck: Card.all },
+    Hand { lucky: [22, 23, 34], deck: Card.all.reversed() },
+  ]
+  play_with_hands(hands, () => {
+    people = [joined("ann"), joined("bo")]
+    code = start_game(people)
+    for seat, person in people {
+      game = game_seen_by(person, code)
+      expect game.my_lucky == hands[seat].lucky and game.my_cards == hands[seat].deck[..3]
+      expect game.current == 0
+    }
+  })
+}
