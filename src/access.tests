@@ -7,6 +7,7 @@ import ./lobby { gather, seen_by }
 import ./main { play }
 import ./people { invited }
 import ./rematch
+import ./stacked_deal { hand_with, play_with_hands }
 import ./turns { Duel, plain_move, start_duel }
 import ./absence
 
@@ -14,16 +15,16 @@ import ./absence
 // each export by itself.
 test "each route keeps users apart" with scenarios {
   set_time_limit(5m)
-  access_test.run(play, set_up_users, [
+  access_test.run(play_with_same_deals, set_up_users, [
     :shared("/_calls/account/join"),
     :shared("/_calls/reset/*"),
     // A hotel's code is an invitation, which works for whoever has it.
     :shared_input("/_calls/hotel_view/get /_calls/lobby/join", "code"),
-    // This test replays a call on other servers, where other cards are dealt. So turns.tests has a
-    // stranger and a rival try to play instead.
-    :untested("/_calls/turns/play"),
   ])
 }
+
+// A call that worked is replayed on other servers, so each has to deal the same cards.
+fn play_with_same_deals(scene: fn()) { play_with_hands([hand_with([21, 22, 24], [])], scene) }
 
 // The test above lets a `:shared` route send anything. This one plays a scene twice, changing only
 // a secret, and fails if any route then sends an outsider something different.

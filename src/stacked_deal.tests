@@ -3,7 +3,7 @@
 import json { Json }
 import server/scenarios { start }
 import ../share/cards { Card }
-import ../share/house_rules { highest_lucky, lowest_lucky, max_players }
+import ../share/house_rules { highest_lucky, lowest_lucky, LuckyNumber, max_players }
 import ./account { joined }
 import ./dealing { game_seen_by, start_game }
 import ./hand { Hand }
@@ -16,6 +16,11 @@ pub fn play_with_hands(hands: [Hand], scene: fn()) {
 
 // Restarts that server, so that later deals give these hands.
 pub fn restack(hands: [Hand]) { start([setting_for(hands)]) }
+
+// Its deck has these cards on top, and then the rest in their usual order.
+pub fn hand_with(lucky: [LuckyNumber; 3], top: [Card]) -> Hand {
+  Hand { lucky, deck: top + Card.all.filter(card => not top.has(card)) }
+}
 
 fn stacked_main() -> u8 {
   draws = json.try_decode<List<Draw>>(Env.get("DRAWS") else "") else panic("DRAWS is set")
