@@ -27,6 +27,9 @@ claim never uses private_rows.read_as except [access.own_hand, state.State.rules
 // And only these can ask for one. secrecy.stet has a proof about each.
 claim never uses access.own_hand except [hotel_view.get, robots.choose_move, turns.take_turn]
 
+// A turn is only taken by its player, or by the job that plays for the robots.
+claim never uses turns.take_turn except [robots.keep_playing, turns.play]
+
 fn main() {
   system.private_file_modes()  // so that this machine's other users can't read what it saves
   host = settings.host("HOST") else "127.0.0.1"

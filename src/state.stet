@@ -4,6 +4,7 @@ import server/members
 import server/private_rows { Private }
 import server/saved_state
 import server/store
+import ./fair_play
 import ./hand { Hand }
 import ./hotel { Hotel }
 import ./logbook { Entry }
@@ -95,14 +96,33 @@ pub State is saved_state.Stored {
     proved require kept_deal
 
     is_in_turn = hotels.all_changes(before.hotels, (_, was, now) => {
-      (some(hotel), some(earlier), some(later)) = (was, was?.game, now?.game) else return true
-      (later.guests == earlier.guests and later.checked_out == earlier.checked_out)
-        or (hotel.players.get(earlier.current) is some(player)
-          and (player.id == tx.user_id or player.is_robot))
+      fair_play.moves_guests_in_turn(was, now, tx.user_id)
     })
 
     kept_turns = tx.keeps_rule("only the player whose turn it is moves the guests", is_in_turn)
     proved require kept_turns
+
+    is_ended_by_right = hotels.all_changes(before.hotels, (_, was, now) => {
+      fair_play.ends_turn_by_right(was, now, tx.user_id, tx.now)
+    })
+
+    kept_order =
+      tx.keeps_rule("only its player ends a turn, or a rival once it's late", is_ended_by_right)
+    proved require kept_order
+
+    has_full_time = hotels.all_changes(before.hotels, (_, was, now) => {
+      fair_play.keeps_clock(was, now, tx.now)
+    })
+
+    kept_clock = tx.keeps_rule("a turn's clock starts with it, and is left alone", has_full_time)
+    proved require kept_clock
+
+    is_own_choice = hotels.all_changes(before.hotels, (_, was, now) => {
+      fair_play.resigns_only_self(was, now, tx.user_id)
+    })
+
+    kept_seats = tx.keeps_rule("players resign only for themselves, and for good", is_own_choice)
+    proved require kept_seats
 
     stays_over = hotels.all_changes(before.hotels, (_, was, now) => {
       was?.game?.is_over() != true or now?.game == was?.game
