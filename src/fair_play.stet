@@ -1,7 +1,14 @@
 // What `State.rules` asks of any change to a game. None of this calls the mutations' own checks,
 // so that a mistake in one of those isn't also in the rule.
-import ../share/house_rules { Seat }
+import server/private_rows
+import ../share/cards { Card }
+import ../share/house_rules { LuckyNumber, Seat }
+import ./game { Game, Move }
+import ./hand { Hand }
 import ./hotel { Hotel }
+import ./logbook { Entry }
+import ./state { State }
+import ./turn_spec
 
 // A job has no user. Nor has an export that's `by anyone`, so main.stet lists who may take a turn.
 const no_user = ""
@@ -18,12 +25,26 @@ pub fn moves_guests_in_turn(was: Hotel?, now: Hotel?, user_id: Str) -> Bool {
     or acts_for(user_id, hotel, earlier.current)
 }
 
-pub fn ends_turn_by_right(was: Hotel?, now: Hotel?, user_id: Str, time: Moment) -> Bool {
+// The entry that this change adds to a hotel's logbook.
+pub fn new_entry(before: State, after: State, code: Str) -> Entry? {
+  key = (code, before.logbook.count_under(code) + 1)
+  if before.logbook.has(key) { none } else { after.logbook.get(key) }
+}
+
+pub fn ends_turn_by_right(
+  was: Hotel?,
+  now: Hotel?,
+  entry: Entry?,
+  user_id: Str,
+  time: Moment,
+) -> Bool {
   (some(hotel), some(earlier), some(later)) = (was, was?.game, now?.game) else return true
   if later.turn == earlier.turn and later.current == earlier.current { return true }
-  is_playing = hotel.seat_of(user_id) is some(seat) and not earlier.resigned.has(seat)
-  acts_for(user_id, hotel, earlier.current)
-    or (is_playing and time >= hotel.changed + hotel.pace.turn_time)
+  if entry?.event != :skipped { return acts_for(user_id, hotel, earlier.current) }
+  seat = hotel.seat_of(user_id) else return false
+  seat != earlier.current
+    and not earlier.resigned.has(seat)
+    and time >= hotel.changed + hotel.pace.turn_time
 }
 
 pub fn keeps_clock(was: Hotel?, now: Hotel?, time: Moment) -> Bool {
@@ -37,4 +58,58 @@ pub fn resigns_only_self(was: Hotel?, now: Hotel?, user_id: Str) -> Bool {
   (some(hotel), some(earlier), some(later)) = (was, was?.game, now?.game) else return true
   later.resigned == earlier.resigned
     or (hotel.seat_of(user_id) is some(seat) and later.resigned == earlier.resigned + [seat])
+}
+
+// Whether replaying the new entry on the game as it was gives the game that's being saved.
+pub fn follows_logbook(before: State, after: State, code: Str, was: Hotel?, now: Hotel?) -> Bool {
+  (some(hotel), some(earlier), some(later)) = (was, was?.game, now?.game) else return true
+  Entry { seat, event, .. } = new_entry(before, after, code) else return later == earlier
+  match event {
+    :played(card, room, leavers) => seat == earlier.current
+      and hotel.players.get(seat) is some(player)
+      and is_spent(before, after, code, player.id, card)
+      and earlier.after_playing(Move { card, room }, lucky_numbers(before, code, hotel)) == later
+      and later.checked_out == earlier.checked_out + leavers
+    :skipped => seat == earlier.current and later == after_skipping(earlier)
+    :resigned => later == after_resigning(earlier, hotel, seat)
+  }
+}
+
+// Whether a new entry is the next one, and so is the one that `follows_logbook` replays.
+pub fn records_a_change(before: State, after: State, key: (Text, Int), entry: Entry?) -> Bool {
+  (code, number) = key
+  (some(earlier), some(later)) = (progress(before, code), progress(after, code)) else return false
+  number == before.logbook.count_under(code) + 1 and entry?.number == number and later != earlier
+}
+
+fn progress(db: State, code: Str) -> (Int, Size)? {
+  try db.hotels.read(code, hotel => hotel.game.map(game => (game.turn, game.resigned.size)))
+}
+
+fn is_spent(before: State, after: State, code: Str, player_id: Str, card: Card) -> Bool {
+  var hand = hand_in(before, code, player_id) else return false
+  was_held = hand.play(card)
+  was_held and hand_in(after, code, player_id) == hand
+}
+
+fn after_skipping(take game: Game) -> Game {
+  game.end_turn()
+  game
+}
+
+fn after_resigning(take game: Game, hotel: Hotel, leaver: Seat) -> Game {
+  game.resign(leaver)
+  if game.still_playing().all(seat => hotel.players.get(seat)?.is_robot == true) { game.abandon() }
+  game
+}
+
+fn lucky_numbers(db: State, code: Str, hotel: Hotel) -> List<List<LuckyNumber>> {
+  claim result == turn_spec.lucky_by_seat(db, code, hotel)
+
+  hotel.players.map(player => hand_in(db, code, player.id)?.lucky.list() else [])
+}
+
+fn hand_in(db: State, code: Str, player_id: Str) -> Hand? {
+  stored = try db.hands.get((code, player_id))
+  copy try stored.read(private_rows.read_as(player_id))
 }

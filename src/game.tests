@@ -12,6 +12,10 @@ pub fn game_with(placed: [(Int, Int)]) -> Game {
   Game { player_count: 2, current: 0, turn: placed.size + 1, guests }
 }
 
+pub fn with_guests(game: Game, placed: [(Int, Int)]) -> Game {
+  Game { ..game, guests: game_with(placed).guests }
+}
+
 fn shown(guests: [Guest]) -> Text { guests.map(guest => "{guest.seat}:{guest.room}").join(" ") }
 
 test "a card moves everyone, and the new guest can take a room that it has just emptied" {

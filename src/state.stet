@@ -102,8 +102,9 @@ pub State is saved_state.Stored {
     kept_turns = tx.keeps_rule("only the player whose turn it is moves the guests", is_in_turn)
     proved require kept_turns
 
-    is_ended_by_right = hotels.all_changes(before.hotels, (_, was, now) => {
-      fair_play.ends_turn_by_right(was, now, tx.user_id, tx.now)
+    is_ended_by_right = hotels.all_changes(before.hotels, (code, was, now) => {
+      entry = fair_play.new_entry(before, after, code)
+      fair_play.ends_turn_by_right(was, now, entry, tx.user_id, tx.now)
     })
 
     kept_order =
@@ -134,6 +135,20 @@ pub State is saved_state.Stored {
     only_grows = logbook.all_old_rows(before.logbook, _ => false)
     kept_logbook = tx.keeps_rule("the record of a turn is never changed", only_grows)
     proved require kept_logbook
+
+    is_by_the_book = hotels.all_changes(before.hotels, (code, was, now) => {
+      fair_play.follows_logbook(before, after, code, was, now)
+    })
+
+    kept_steps = tx.keeps_rule("a game changes only by the step that's recorded", is_by_the_book)
+    proved require kept_steps
+
+    is_truthful = logbook.all_changes(before.logbook, (key, was, now) => {
+      was is not none or fair_play.records_a_change(before, after, key, now)
+    })
+
+    kept_truth = tx.keeps_rule("only what happened is recorded", is_truthful)
+    proved require kept_truth
 
     has_same_luck = hands.all_changes(before.hands, (_, was, now) => keeps_its_luck(was, now))
     kept_luck = tx.keeps_rule("nobody's lucky numbers ever change", has_same_luck)

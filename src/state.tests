@@ -1,7 +1,9 @@
 // These tests break each rule in `State.rules` on purpose. The mutations never do, so nothing else
 // would notice if a rule were weakened or removed.
-import ../share/house_rules { Seat }
-import ./game { Game, game_with, Move }
+import ../share/cards { Card }
+import ../share/guests { Guest }
+import ../share/house_rules { LuckyNumber, Seat }
+import ./game { Game, game_with, Move, with_guests }
 import ./hotel { Player }
 
 fn anns_hotel() -> Hotel {
@@ -18,8 +20,16 @@ fn after_doubling(take game: Game) -> Hotel {
 
 fn won_hotel() -> Hotel { after_doubling(game_with([(0, 11), (0, 12)])) }
 
-fn anns_hand(highest: Int) -> Private<Hand> {
-  Private("ann", Hand { lucky: [21, 22, highest], deck: [] })
+// Everyone starts with this deck, so they hold Double, and don't hold Carousel.
+const full_deck: List<Card> = [:double, :mirror, :elevator, :carousel]
+
+fn hand_for(owner: Str, highest: Int = 23, deck: [Card] = full_deck) -> Private<Hand> {
+  Private(owner, Hand { lucky: [21, 22, highest], deck })
+}
+
+// Double would check Ann's guest out of 22, and leave Bo's in 24.
+fn busy_hotel() -> Hotel {
+  Hotel { ..anns_hotel(), game: game_with([(0, 11), (1, 12)]) }
 }
 
 fn entry(number: Int) -> Entry { Entry { number, seat: 0, event: :played(:double, 1, []) } }
@@ -33,8 +43,8 @@ fn robots_hotel() -> Hotel {
 }
 
 // Returns the name of the first rule that `user_id` breaks by making this edit. Ann and Bo are
-// waiting in her hotel "ritz", it's her turn in "plaza" and a robot's in "tesla", and she has won
-// in "astor". Each turn began `elapsed` ago.
+// waiting in her hotel "ritz", it's her turn in "plaza" and "grand" and a robot's in "tesla", and
+// she has won in "astor". Each turn began `elapsed` ago.
 fn rule_broken_by(
   user_id: Str,
   role: Int = 0,
@@ -46,7 +56,12 @@ fn rule_broken_by(
   before.hotels.insert("plaza", dealt_hotel())
   before.hotels.insert("astor", won_hotel())
   before.hotels.insert("tesla", robots_hotel())
-  before.hands.insert(("plaza", "ann"), anns_hand(23))
+  before.hotels.insert("grand", busy_hotel())
+  for (code, hotel) in before.hotels.all().to_list() {
+    if hotel.game is none { continue }
+    for player in hotel.players { before.hands.insert((code, player.id), hand_for(player.id)) }
+  }
+
   before.logbook.insert(("astor", 1), entry(1))
   var after = copy before, tx = saved_state.fake_tx(user_id, Moment.epoch() + elapsed, role)
   make_edit(edit after)
@@ -67,13 +82,21 @@ fn edit_game(edit db: State, code: Str, elapsed: Duration = 0s, make_edit: fn(ed
   db.hotels.put(code, Hotel { ..hotel, game, changed })
 }
 
-// Seat 0 plays Double, and takes room 1.
-fn play_first(edit db: State, code: Str) {
+// Saves a whole turn, in which seat 0 takes room 1.
+fn play_first(
+  edit db: State,
+  code: Str,
+  card: Card = :double,
+  lucky: [List<LuckyNumber>] = [[22]],
+) {
+  var leavers = List<Guest>()
   edit_game(edit db, code, (edit game) => {
-    game = game.after_playing(Move { card: :double, room: 1 }, []) else panic("room 1 is empty")
+    leavers = game.play(Move { card, room: 1 }, lucky) catch _ { panic("room 1 is empty") }
   })
 
-  logbook.add(edit db, code, 0, :played(:double, 1, []))
+  id = db.hotels.get(code)?.players[0].id else panic("there's such a hotel")
+  db.hands.put((code, id), hand_for(id, deck: full_deck.filter(other => other != card) + [card]))
+  logbook.add(edit db, code, 0, :played(card, 1, leavers))
 }
 
 fn skip_first(edit db: State, code: Str, elapsed: Duration) {
@@ -109,8 +132,9 @@ test "only the host deals, and that fixes the seats" {
 }
 
 test "only the player whose turn it is moves the guests" {
-  (user, played) = (each("ann", "bo", ""), after_doubling(Game(2, first: 0)))
-  expect is_allowed(user, db => db.hotels.put("plaza", played)) == (user == "ann")
+  expect is_allowed("ann", db => play_first(edit db, "plaza"))
+  expect rule_broken_by(each("bo", ""), db => play_first(edit db, "plaza"))
+    == "only the player whose turn it is moves the guests"
 }
 
 test "only the server moves the guests on a robot's turn" {
@@ -119,8 +143,8 @@ test "only the server moves the guests on a robot's turn" {
     == "only the player whose turn it is moves the guests"
 }
 
-test "a turn is only skipped once it's late, and by someone who is still playing" {
-  (user, elapsed) = (each("bo", "cy", "mal"), each(119s, 120s))
+test "a turn is only skipped once it's late, and by a rival who is still playing" {
+  (user, elapsed) = (each("bo", "cy", "mal", "zeno"), each(119s, 120s))
   broken = rule_broken_by(user, elapsed: elapsed, db => skip_first(edit db, "tesla", elapsed))
   if user == "bo" and elapsed == 120s {
     expect broken is none
@@ -150,16 +174,80 @@ test "players resign only for themselves, and for good" {
 
 test "a game that's over never changes" {
   expect not is_allowed(each("ann", "bo"), db => db.hotels.put("astor", dealt_hotel()))
+  expect rule_broken_by("bo", db => resign(edit db, "astor", 1))
+    == "a game that's over never changes"
 }
 
 test "the record of a turn is never changed" {
-  expect is_allowed("ann", db => db.logbook.put(("astor", 2), entry(2)))
-  expect not is_allowed("ann", db => db.logbook.put(("astor", 1), entry(2)))
-  expect not is_allowed("ann", db => db.logbook.remove(("astor", 1)))
+  rule = "the record of a turn is never changed"
+  expect rule_broken_by("ann", db => db.logbook.put(("astor", 1), entry(2))) == rule
+  expect rule_broken_by("ann", db => db.logbook.remove(("astor", 1))) == rule
+}
+
+const by_the_book = "a game changes only by the step that's recorded"
+
+test "a turn takes a held card, and checks out just the guests who reach their own numbers" {
+  expect is_allowed("ann", db => play_first(edit db, "grand"))
+  expect rule_broken_by("ann", db => play_first(edit db, "grand", card: :carousel)) == by_the_book
+  expect rule_broken_by("ann", db => play_first(edit db, "grand", lucky: [])) == by_the_book
+  expect rule_broken_by("ann", db => play_first(edit db, "grand", lucky: [[22], [24]]))
+    == by_the_book
+}
+
+type Cheat =
+  | place_guests
+  | keep_card
+  | take_next_turn
+  | end_game
+  | leave_no_record
+  | hide_checkout
+  | blame_rival
+
+test "a fair turn is refused if any part of what it saves is altered" {
+  cheat = Cheat.all[each(0..Cheat.all.size)]
+  broken = rule_broken_by("ann", (edit db) => {
+    play_first(edit db, "grand")
+    match cheat {
+      :place_guests =>
+        edit_game(edit db, "grand", (edit game) => { game = with_guests(game, [(0, 20), (0, 1)]) })
+      :keep_card => db.hands.put(("grand", "ann"), hand_for("ann"))
+      :take_next_turn => edit_game(edit db, "grand", (edit game) => game.end_turn())
+      :end_game => edit_game(edit db, "grand", (edit game) => game.abandon())
+      :leave_no_record => db.logbook.remove(("grand", 1))
+      :hide_checkout => db.logbook.put(("grand", 1), entry(1))
+      :blame_rival => _ = db.logbook.update(("grand", 1), record => { record.seat = 1 })
+    }
+  })
+
+  expect broken == by_the_book
+}
+
+test "a skip or a resignation can't end a game that could go on" {
+  is_skip = each(true, false)
+  broken = rule_broken_by("bo", elapsed: 3m, (edit db) => {
+    if is_skip { skip_first(edit db, "tesla", 3m) } else { resign(edit db, "tesla", 2) }
+    edit_game(edit db, "tesla", (edit game) => game.abandon())
+  })
+
+  expect broken == by_the_book
+}
+
+test "only what happened is recorded" {
+  rule = "only what happened is recorded"
+  (code, number) = each(("astor", 2), ("plaza", 1), ("ritz", 1))
+  expect rule_broken_by("ann", db => db.logbook.put((code, number), entry(number))) == rule
+
+  broken = rule_broken_by("ann", (edit db) => {
+    play_first(edit db, "plaza")
+    logbook.add(edit db, "plaza", 1, :skipped)
+  })
+
+  expect broken == rule
 }
 
 test "nobody's lucky numbers ever change" {
-  expect is_allowed("ann", db => db.hands.put(("plaza", "ann"), anns_hand(23)))
-  expect not is_allowed("ann", db => db.hands.put(("plaza", "ann"), anns_hand(24)))
-  expect not is_allowed("ann", db => db.hands.remove(("plaza", "ann")))
+  rule = "nobody's lucky numbers ever change"
+  expect is_allowed("ann", db => db.hands.put(("plaza", "ann"), hand_for("ann")))
+  expect rule_broken_by("ann", db => db.hands.put(("plaza", "ann"), hand_for("ann", 24))) == rule
+  expect rule_broken_by("ann", db => db.hands.remove(("plaza", "ann"))) == rule
 }
