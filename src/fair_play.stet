@@ -86,6 +86,26 @@ fn progress(db: State, code: Str) -> (Int, Size)? {
   try db.hotels.read(code, hotel => hotel.game.map(game => (game.turn, game.resigned.size)))
 }
 
+// Whether a game that this change deals has nothing played yet, and a hand for each of its seats.
+pub fn begins_level(after: State, code: Str, was: Hotel?, now: Hotel?) -> Bool {
+  (none, some(hotel), some(game)) = (was?.game, now, now?.game) else return true
+  game == Game(game.player_count, game.current)
+    and game.current < game.player_count and game.player_count == hotel.players.size
+    and hotel.players.all(player => hand_in(after, code, player.id) is not none)
+}
+
+// Whether this change deals that hand, or records a turn of its owner's.
+pub fn may_change_hand(before: State, after: State, key: (Text, Text)) -> Bool {
+  (code, player_id) = key
+  if not before.hands.has(key) {
+    return progress(before, code) is none and progress(after, code) is not none
+  }
+
+  entry = new_entry(before, after, code) else return false
+  entry.event is :played(_, _, _)
+    and before.hotels.read(code, hotel => hotel.players.get(entry.seat)?.id == player_id) == true
+}
+
 fn is_spent(before: State, after: State, code: Str, player_id: Str, card: Card) -> Bool {
   var hand = hand_in(before, code, player_id) else return false
   was_held = hand.play(card)

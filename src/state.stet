@@ -153,6 +153,20 @@ pub State is saved_state.Stored {
     has_same_luck = hands.all_changes(before.hands, (_, was, now) => keeps_its_luck(was, now))
     kept_luck = tx.keeps_rule("nobody's lucky numbers ever change", has_same_luck)
     proved require kept_luck
+
+    is_own_deck = hands.all_changes(before.hands, (key, was, now) => {
+      now == was or fair_play.may_change_hand(before, after, key)
+    })
+
+    kept_decks = tx.keeps_rule("a hand changes only by the deal and its owner's turns", is_own_deck)
+    proved require kept_decks
+
+    is_level = hotels.all_changes(before.hotels, (code, was, now) => {
+      fair_play.begins_level(after, code, was, now)
+    })
+
+    kept_start = tx.keeps_rule("a game begins empty, with a hand for each player", is_level)
+    proved require kept_start
   }
 }
 

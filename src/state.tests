@@ -99,6 +99,11 @@ fn play_first(
   logbook.add(edit db, code, 0, :played(card, 1, leavers))
 }
 
+fn deal(edit db: State, hotel: Hotel, to: [Str] = ["ann", "bo"]) {
+  db.hotels.put("ritz", hotel)
+  for id in to { db.hands.put(("ritz", id), hand_for(id)) }
+}
+
 fn skip_first(edit db: State, code: Str, elapsed: Duration) {
   edit_game(edit db, code, elapsed, (edit game) => game.end_turn())
   logbook.add(edit db, code, 0, :skipped)
@@ -123,8 +128,8 @@ test "only its one host opens or closes a hotel" {
 }
 
 test "only the host deals, and that fixes the seats" {
-  expect is_allowed("ann", db => db.hotels.put("ritz", dealt_hotel()))
-  expect not is_allowed("bo", db => db.hotels.put("ritz", dealt_hotel()))
+  expect is_allowed("ann", db => deal(edit db, dealt_hotel()))
+  expect not is_allowed("bo", db => deal(edit db, dealt_hotel()))
   expect not is_allowed("ann", db => db.hotels.remove("plaza"))
   expect not is_allowed("ann", db => db.hotels.put("plaza", anns_hotel()))
   reseated = Hotel { ..dealt_hotel(), players: anns_hotel().players.reversed() }
@@ -250,4 +255,27 @@ test "nobody's lucky numbers ever change" {
   expect is_allowed("ann", db => db.hands.put(("plaza", "ann"), hand_for("ann")))
   expect rule_broken_by("ann", db => db.hands.put(("plaza", "ann"), hand_for("ann", 24))) == rule
   expect rule_broken_by("ann", db => db.hands.remove(("plaza", "ann"))) == rule
+}
+
+test "a hand changes only by the deal and its owner's turns" {
+  rule = "a hand changes only by the deal and its owner's turns"
+  stacked = hand_for("bo", deck: full_deck.reversed())
+  expect rule_broken_by(each("ann", "bo"), db => db.hands.put(("plaza", "bo"), stacked)) == rule
+  expect rule_broken_by("bo", db => db.hands.put(("ritz", "bo"), stacked)) == rule
+  expect rule_broken_by("mal", db => db.hands.put(("plaza", "mal"), hand_for("mal"))) == rule
+
+  broken = rule_broken_by("ann", (edit db) => {
+    play_first(edit db, "plaza")
+    db.hands.put(("plaza", "bo"), stacked)
+  })
+
+  expect broken == rule
+}
+
+test "a game begins empty, with a hand for each player" {
+  rule = "a game begins empty, with a hand for each player"
+  expect rule_broken_by("ann", db => deal(edit db, dealt_hotel(), to: ["ann"])) == rule
+  for game in [game_with([(0, 11)]), Game(3, first: 0), Game(2, first: 2)] {
+    expect rule_broken_by("ann", db => deal(edit db, Hotel { ..anns_hotel(), game })) == rule
+  }
 }
