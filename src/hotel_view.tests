@@ -1,9 +1,12 @@
 // These read a game's screen back, and compare it with what each player was dealt and did.
 import test_tabs { BrowserTab, css }
-import server/scenarios { becomes_true }
+import server/scenarios { becomes_true, kill, start }
+import ../share/guests { move_all, vacancies }
+import ../share/rooms
 import ./account { joined }
 import ./dealing { game_seen_by, start_game }
 import ./main { play }
+import ./stacked_deal { hand_with, play_with_hands }
 import ./turns { Duel, plain_move, play_out, start_duel }
 
 with scenarios, test_tabs
@@ -92,5 +95,45 @@ test "a checkout is announced as it happens, and not again after a reload" {
     tab.reload()
     expect tab.count(css(".toast")) == 0
     expect players[guest.seat].open_tab("/hotels/{code}").count(css(".window.lucky")) == 2
+  })
+}
+
+// The expected numbers were worked out in Python. No guest reaches a lucky number in this game.
+test "rooms beyond 64 bits are saved, sent, drawn in order and previewed to the last digit" {
+  set_time_limit(3m)
+  hands = [
+    hand_with([21, 24, 27], [:double, :odd_rooms]),
+    hand_with([21, 23, 26], [:double, :odd_rooms]),
+  ]
+  play_with_hands(hands, () => {
+    players = [joined("ann"), joined("bo")]
+    code = start_game(players)
+    var guests = List<Guest>()  // Following them here is quicker than asking after each turn.
+    for i in 0..274 {
+      card = hands[0].deck[i / 2 % 9]
+      guests = move_all(guests, card)
+      room = vacancies(guests).max() else panic("the ground floor never fills")
+      guests.push(Guest { arrived: i + 1, seat: i % 2, room: rooms.numbered(room) })
+      players[i % 2].send(Server.turns.play(code, i + 1, card, room))
+    }
+
+    kill()
+    start([])
+    tab = players[0].open_tab("/hotels/{code}")
+    upstairs = tab.texts(css(".upstairs li"))
+    expect upstairs.size == 270
+    expect upstairs[267..] == [
+      "A cat in room 51,388,473,711,048,337,517",
+      "A bird in room 81,319,407,786,729,703,533",
+      "A cat in room 111,298,170,663,832,425,069",
+    ]
+
+    tab.click(css("[data-card=three_along]"))
+    expect tab.texts(css(".room-number")).last() == "111,298,170,663,832,425,072"
+    tab.click(css("[data-card=next_door]"))
+    tab.click("Check into room 1")
+    tab.click("Ring the bell")
+    expect tab.is_visible("bo's turn")
+    expect tab.texts(css(".room-number")).last() == "111,298,170,663,832,425,070"
   })
 }

@@ -8,6 +8,7 @@ import ./dealing { game_seen_by, start_game }
 import ./hotel_view { GameView }
 import ./lobby { gather }
 import ./main
+import ./stacked_deal { hand_with, play_with_hands }
 
 with scenarios
 
@@ -152,6 +153,31 @@ test "a card is previewed, and only the rooms that it leaves empty are offered" 
     tab.click("Ring the bell")
     played = game_seen_by(first, code).logbook[0].event
     expect played is :played(_, room, _) and room == 4 and tab.count(css(".window.occupied")) == 2
+  })
+}
+
+test "a card that leaves no room below ten is played with no check-in" with test_tabs {
+  play_with_hands([hand_with([21, 22, 23], [:mirror, :carousel, :neighbors])], () => {
+    players = ["ann", "bo", "cy", "di"].map(name => joined(name))
+    code = start_game(players)
+    for i, room in [1, 1, 2, 2, 7, 5, 3, 9, 2] {
+      card = [Card.mirror, :carousel, :neighbors][i / 4]
+      players[i % 4].send(Server.turns.play(code, i + 1, card, room))
+    }
+
+    // Only room 9 is empty. Bo first picks a room that another card would leave.
+    (tab, rival) = (players[1].open_tab("/hotels/{code}"), players[2].open_tab("/hotels/{code}"))
+    expect tab.texts(css(".window.occupied")).join(" ") == "1 2 3 4 5 6 7 8 10"
+    choose(tab, :next_door)
+    tab.click("Check into room 1")
+    choose(tab, :neighbors)
+    expect tab.is_visible("Neighbors leaves no room below ten, so nobody would check in.")
+    expect tab.count(css(".vacancy")) == 0
+    tab.click("Ring the bell")
+
+    expect becomes_true(2s, () => rival.is_visible("Your turn"))
+    expect rival.texts(css(".window.occupied")).join(" ") == "1 2 3 4 5 6 7 8 9"
+    expect rival.texts(css(".logbook li"))[0] == "bo played Neighbors and found no vacancy."
   })
 }
 
