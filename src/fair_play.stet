@@ -19,6 +19,12 @@ fn acts_for(user_id: Str, hotel: Hotel, seat: Seat) -> Bool {
   player.id == user_id or (player.is_robot and user_id == no_user)
 }
 
+pub fn leaves_others_seated(was: Hotel?, now: Hotel?, user_id: Str) -> Bool {
+  (some(earlier), some(later)) = (was, now) else return true
+  earlier.players.all(player => player.id == user_id or later.players.has(player))
+    and later.players.all(player => player.id == user_id or earlier.players.has(player))
+}
+
 pub fn moves_guests_in_turn(was: Hotel?, now: Hotel?, user_id: Str) -> Bool {
   (some(hotel), some(earlier), some(later)) = (was, was?.game, now?.game) else return true
   (later.guests == earlier.guests and later.checked_out == earlier.checked_out)
@@ -90,7 +96,8 @@ fn progress(db: State, code: Str) -> (Int, Size)? {
 pub fn begins_level(after: State, code: Str, was: Hotel?, now: Hotel?) -> Bool {
   (none, some(hotel), some(game)) = (was?.game, now, now?.game) else return true
   game == Game(game.player_count, game.current)
-    and game.current < game.player_count and game.player_count == hotel.players.size
+    and game.current < game.player_count
+    and game.player_count == hotel.players.size
     and hotel.players.all(player => hand_in(after, code, player.id) is not none)
 }
 

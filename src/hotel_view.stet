@@ -9,6 +9,7 @@ import ./hotel { Hotel, Player }
 import ./logbook { Entry }
 import ./rematch
 import ./state { State }
+import ./turn_spec { hand_of }
 
 pub data PlayerView { key id: Text, seat: Seat, name: Text, is_host: Bool, is_robot: Bool }
 
@@ -41,6 +42,9 @@ pub data HotelView {
 }
 
 export query get(user: User, db: State, code: Text) -> HotelView {
+  claim succeeds == db.hotels.has(code)
+  claim if succeeds { is_true_view(result.game, db, user.id, code) }
+
   hotel = access.invitation(db, code)
   HotelView {
     code,
@@ -52,6 +56,24 @@ export query get(user: User, db: State, code: Text) -> HotelView {
     is_dealt: hotel.game is not none,
     game: game_of(db, user.id, code, hotel),
   }
+}
+
+// Just its players are shown a game, and they get it as it's saved, with their own hand.
+spec fn is_true_view(shown: GameView?, db: State, user_id: Str, code: Str) -> Bool {
+  hotel = db.hotels.row(code) else return false
+  (some(game), some(seat), some(hand)) =
+    (hotel.game, hotel.seat_of(user_id), hand_of(db, code, user_id)) else return shown is none
+  view = shown else return false
+  view.guests == game.guests
+    and view.checked_out == game.checked_out
+    and view.turn == game.turn
+    and view.current == game.current
+    and view.resigned == game.resigned
+    and view.is_over == game.is_over()
+    and view.winners == game.winners()
+    and view.my_seat == seat
+    and view.my_lucky == hand.lucky
+    and every card: Card { view.my_cards.has(card) == hand.holds(card) }
 }
 
 fn players_of(hotel: Hotel) -> List<PlayerView> {

@@ -87,6 +87,13 @@ pub State is saved_state.Stored {
     kept_hosts = tx.keeps_rule("only its one host opens or closes a hotel", is_hosts_doing)
     proved require kept_hosts
 
+    is_own_seat = hotels.all_changes(before.hotels, (_, was, now) => {
+      fair_play.leaves_others_seated(was, now, tx.user_id) or was?.host_id == tx.user_id
+    })
+
+    kept_lobby = tx.keeps_rule("only the host adds or removes someone else", is_own_seat)
+    proved require kept_lobby
+
     is_dealt_once = hotels.all_changes(before.hotels, (_, was, now) => {
       if was?.game is none { return now?.game is none or now?.host_id == tx.user_id }
       now?.game is not none and now?.players == was?.players

@@ -127,13 +127,26 @@ test "only its one host opens or closes a hotel" {
   expect not is_allowed(user, db => db.hotels.put("ritz", Hotel { ..anns_hotel(), host_id: "bo" }))
 }
 
+test "only the host adds or removes someone else" {
+  user = each("ann", "bo", "cy")
+  without_bo = Hotel { ..anns_hotel(), players: anns_hotel().players[..1] }
+  with_cy = Hotel {
+    ..anns_hotel(),
+    players: anns_hotel().players + [Player { id: "cy", name: "Cy" }],
+  }
+
+  expect is_allowed(user, db => db.hotels.put("ritz", without_bo)) == (user != "cy")
+  expect is_allowed(user, db => db.hotels.put("ritz", with_cy)) == (user != "bo")
+}
+
 test "only the host deals, and that fixes the seats" {
+  rule = "only the host deals, and that fixes the seats"
   expect is_allowed("ann", db => deal(edit db, dealt_hotel()))
-  expect not is_allowed("bo", db => deal(edit db, dealt_hotel()))
-  expect not is_allowed("ann", db => db.hotels.remove("plaza"))
-  expect not is_allowed("ann", db => db.hotels.put("plaza", anns_hotel()))
+  expect rule_broken_by("bo", db => deal(edit db, dealt_hotel())) == rule
+  expect rule_broken_by("ann", db => db.hotels.remove("plaza")) == rule
+  expect rule_broken_by("ann", db => db.hotels.put("plaza", anns_hotel())) == rule
   reseated = Hotel { ..dealt_hotel(), players: anns_hotel().players.reversed() }
-  expect not is_allowed("ann", db => db.hotels.put("plaza", reseated))
+  expect rule_broken_by("ann", db => db.hotels.put("plaza", reseated)) == rule
 }
 
 test "only the player whose turn it is moves the guests" {
