@@ -1,4 +1,5 @@
 import server/access_test { Customer }
+import server/request_search
 import server/scenarios { TestClient, anonymous, wait }
 import server/two_worlds
 import ./account { joined, signed_in }
@@ -21,6 +22,14 @@ test "each route keeps users apart" with scenarios {
     // A hotel's code is an invitation, which works for whoever has it.
     :shared_input("/_calls/hotel_view/get /_calls/lobby/join", "code"),
   ])
+}
+
+// The proofs say nothing about a call that panics, so this looks for one. It has only a few seeds,
+// since the usual 128 would add five minutes to the gate.
+test "no request panics or gets a 500" with scenarios {
+  set_time_limit(5m)
+  seed = request_search.Seed(each(0..4))
+  request_search.run(play_with_same_deals, seed, set_up_users)
 }
 
 // A call that worked is replayed on other servers, so each has to deal the same cards.
