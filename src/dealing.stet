@@ -8,6 +8,7 @@ import ./game { Game, PlayerCount }
 import ./hand { Hand, random_hand }
 import ./lobby
 import ./state { State }
+import ./hotel
 
 // Every number of players divides this, so each of them is as likely to go first.
 const lots = 60
@@ -23,6 +24,16 @@ data Deal { code: Text, hands: List<Hand>, lot: Size }
 
 Deal is backend.Change {
   fn save(self, _user: User, edit db: State, edit tx: Tx) {
+    // Nothing of the hands is saved where other players could read it.
+    claim identical(db, State { ..old db, hotels: db.hotels, hands: db.hands })
+    claim db.hotels.differs_only_at(old db.hotels, @code)
+    claim if succeeds {
+      (old db).hotels.row(@code) is some(was)
+        and PlayerCount.of(was.players.size) is some(seats)
+        and db.hotels.row(@code)
+          == hotel.Hotel { ..was, game: Game(seats, @lot % seats), changed: tx.now }
+    }
+
     var hotel = access.as_host(db, tx.user_id, @code)
     lobby.check_not_dealt(hotel)
     count = PlayerCount.of(hotel.players.size)

@@ -1,5 +1,5 @@
-// What `State.rules` asks of any change to a game. None of this calls the mutations' own checks,
-// so that a mistake in one of those isn't also in the rule.
+// What `State.rules` asks of any change to a game. This shares the methods of Game and Hand with
+// the mutations, since those have claims of their own, but none of the checks in access.stet.
 import server/private_rows
 import ../share/cards { Card }
 import ../share/house_rules { LuckyNumber, Seat }

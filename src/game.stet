@@ -31,6 +31,10 @@ pub data Move { card: Card, room: CheckInRoom? }
 pub type IllegalMove = room_taken | room_needed
 
 pub fn Game.new(player_count: PlayerCount, first: Seat) -> Game {
+  claim result.player_count == player_count and result.current == first and result.turn == 1
+  claim result.guests.is_empty() and result.checked_out.is_empty() and result.resigned.is_empty()
+  claim not result.is_over()
+
   Game { player_count, current: first }
 }
 
@@ -215,7 +219,11 @@ pub fn Game.resign(edit self, seat: Seat) {
 }
 
 // Ends the game with no winner.
-pub fn Game.abandon(edit self) { @is_abandoned = true }
+pub fn Game.abandon(edit self) {
+  claim @is_over() and identical(self, Game { ..old self, is_abandoned: true })
+
+  @is_abandoned = true
+}
 
 // This isn't told the lucky numbers, so a refusal can't give one away.
 fn check_room(guests: [Guest], room: CheckInRoom?) {

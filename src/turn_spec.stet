@@ -1,5 +1,5 @@
-// What a turn has to do to the saved data, for the claims in turns.stet. This reads the rows for
-// itself, so that it doesn't share a mistake with the code that it describes.
+// What a turn has to do to the saved data, for claims to use. This reads the rows for itself, so
+// that it doesn't share a mistake with the code that it describes.
 import server/private_rows { Private }
 import ../share/cards { Card }
 import ../share/house_rules { LuckyNumber }
