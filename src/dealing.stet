@@ -8,7 +8,7 @@ import ./game { Game, PlayerCount }
 import ./hand { Hand, random_hand }
 import ./lobby
 import ./state { State }
-import ./hotel
+import ./hotel { Hotel }
 
 // Every number of players divides this, so each of them is as likely to go first.
 const lots = 60
@@ -31,7 +31,7 @@ Deal is backend.Change {
       (old db).hotels.row(@code) is some(was)
         and PlayerCount.of(was.players.size) is some(seats)
         and db.hotels.row(@code)
-          == hotel.Hotel { ..was, game: Game(seats, @lot % seats), changed: tx.now }
+          == Hotel { ..was, game: Game(seats, @lot % seats), changed: tx.now }
     }
 
     var hotel = access.as_host(db, tx.user_id, @code)

@@ -182,9 +182,6 @@ pub proof fn Game.ignores_unreached_numbers(
   if @lands_alike(move, a, b) {
     moved = move_all(@guests, move.card)
     prove every guest in moved { @is_lucky(guest, a) == @is_lucky(guest, b) }
-    prove moved.filter(guest => @is_lucky(guest, a)) == moved.filter(guest => @is_lucky(guest, b))
-    prove moved.filter(guest => not @is_lucky(guest, a))
-      == moved.filter(guest => not @is_lucky(guest, b))
   }
 }
 
