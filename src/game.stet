@@ -156,6 +156,7 @@ pub fn Game.after_playing(self, move: Move, lucky: [List<LuckyNumber>]) -> Game?
 }
 
 // Whether the same guests land on a number of their owner's, with either set of lucky numbers.
+// Those whose owner has resigned don't count, since that player's numbers stay secret.
 pub spec fn Game.lands_alike(
   self,
   move: Move,
@@ -164,7 +165,7 @@ pub spec fn Game.lands_alike(
 ) -> Bool {
   every guest in @guests {
     number = destination(move.card, guest.room.value())
-    is_dealt(a, guest.seat, number) == is_dealt(b, guest.seat, number)
+    @resigned.has(guest.seat) or is_dealt(a, guest.seat, number) == is_dealt(b, guest.seat, number)
   }
 }
 
