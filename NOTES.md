@@ -29,7 +29,9 @@
 6. A guest checks out only from one of their owner's unused lucky numbers, and always does on reaching one, whoever played the card, unless their owner has resigned.
 7. Nobody is told another player's lucky number until it has been used for a checkout.
 8. Two checkouts win, and nothing else does. A game that's over never changes.
-9. The record of a turn is never changed.
+9. A game changes only by a turn, a skip or a resignation. The logbook records each of those and nothing else, and a record is never changed.
+10. Players resign only for themselves, and for good. Only a rival who is still playing can skip a turn, once its time has run out.
+11. A deck changes only by its owner's turn.
 
 ## Other rules
 

@@ -9,28 +9,60 @@ Create an account with the code that `stet run` prints in place of mailing it, a
 
 ## What's proved
 
+**The rules of play** (share/, src/game.stet)
 - No two guests ever share a room, however large the numbers become.
 - A turn sends every guest just where its card says, loses none, and adds only the new guest. It takes any room below ten that the card leaves empty, and no other.
-- A turn checks out just the guests who land on an unused lucky number of their owner's, unless that player has resigned. The winners are just those with two checkouts or more, and a win ends the game.
-- Only the host deals, and only once. Nobody can move the guests on another person's turn. Lucky numbers, logbook entries and finished games never change. These hold for every mutation and job.
-- Only one query can read a hand, and its answer is the same whatever the other players hold.
+- A turn checks out just the guests who land on an unused lucky number of their owner's, unless that player has resigned. The winners are just those with two checkouts or more.
+- When a turn ends, play passes to the next player round the table who hasn't resigned.
+- A game ends just when someone wins, 1,000 turns have gone by, or a resignation leaves one player or only robots.
 
-The proofs take the word of Stet's store and libraries.
+**A turn on the server** (src/turns.stet)
+- It's accepted just when the game is on, it's the caller's turn and the one that they were looking at, they hold the card, and the room is legal.
+- It saves what the rules of play give for each seat's own lucky numbers, restarts the clock, records the move and its checkouts, and puts the card at the bottom of the deck. It saves nothing else.
+- A robot chooses a card that it holds, and a legal room.
+
+**Every mutation and job, even one that's added later** (src/state.stet)
+- Only the host closes a hotel, adds or removes someone else, or deals. A hotel is dealt once, and its game begins empty, with a hand for each player.
+- A game changes only by a legal turn with a held card, a skip or a resignation, and its logbook gains just that entry.
+- No user can play another's turn or a robot's, or resign for someone else. Only a rival who is still playing can skip a turn, and only once its full time has run out.
+- A deck changes only by its owner's turn. Lucky numbers, logbook entries and finished games never change.
+
+**Secrets** (src/secrecy.stet)
+- Apart from the checks above, only three pieces of code can look inside a saved hand: a hotel's screen, a robot's choice and a turn.
+- A screen, a robot's choice and a turn's refusal are the same whatever anyone else holds.
+- Outside its own hand, an unused lucky number makes no difference to what a turn saves, unless it checks a guest out. Nor does an unplayed card. A deal saves nothing of a hand in any other table.
+- Just its players get a game on their screen. They're sent its guests, checkouts, turn and winners as saved, with their own numbers and cards.
+
+### Where the proofs stop
+
+- They take the word of Stet's store and libraries, and of its sign-in for who is calling.
+- They say nothing of a call that panics, which saves nothing, or of how long a call takes.
+- They cover each change that this build makes, and not rows that were saved in some other way.
+- The saved rules know the robots' job only as a change with no user, which is true of a visitor's too. A claim in src/main.stet keeps other code from calling `take_turn`.
+- Only a turn and a hotel's screen are proved to be accepted when they should be.
+- A robot's moves hint at its own numbers, as a person's do.
+
+## What's checked as it runs
+
+- A hand has three different lucky numbers from 21 to 50, a hotel has six seats at most, and a request's room is from 1 to 9.
+- Only staff can set someone else's name.
+- The rules for every mutation and job are also checked before each change is saved.
 
 ## What's only tested
 
-- That the server gives a turn the right card and lucky numbers, and saves its result and nothing secret.
-- The order of play, the shuffle, joining, the clock, resigning, rematches and the robots, and that nobody plays in a robot's place.
-- That someone without a seat can't follow a game.
-- Races, lost replies, crashes and restarts.
-- Everything on the page.
+- That a valid deal, join, skip, resignation or rematch is accepted, and that robots play when they're due.
+- The shuffle, the draw for who goes first, rematches and the limit of 20 hotels.
+- The list of one's hotels, and which logbook entries are sent.
+- That over a whole game and its routes, a rival can't tell what a player was dealt, and that someone without a seat can't follow it.
+- That no request panics. Races, lost replies, crashes and restarts.
+- Accounts, and everything on the page.
 
 test/longest_game.py also plays 1,000 turns on the built server, and compares each room with Python's own integers.
 
 ## Where things are
 
 - share/ has the cards and the rooms, which the server and the page both use.
-- src/game.stet has the rules of play, src/state.stet what's saved, and src/access.stet who may do what.
+- src/game.stet has the rules of play, src/state.stet what's saved, src/fair_play.stet how a saved game may change, and src/access.stet who may do what.
 - site/src/ is the page, which starts in app.stet.
 
 The page uses Stet's look, icons, avatars, dialogs, toasts and tooltips. It leaves out extra/data_table, since the scores and the logbook are short lists whose order is fixed, and extra/zoomable, since the whole hotel fits a phone.
