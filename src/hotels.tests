@@ -5,6 +5,7 @@ import ./absence
 import ./dealing { game_seen_by, start_game }
 import ./lobby { gather }
 import ./main { play }
+import ./robots { start_with_robots }
 import ./turns { Duel, play_out, start_duel }
 
 with scenarios
@@ -81,5 +82,14 @@ test "nobody is in more than twenty hotels at once" {
     expect ann.send(joining) fails e and e.message.contains("You're in 20 hotels already.")
     ann.send(Server.lobby.close(opened[0]))
     ann.send(joining)
+  })
+}
+
+test "one account can't fill the server with finished games" {
+  set_time_limit(3m)
+  play(() => {
+    mal = joined("mal")
+    for _ in 0..300 { mal.send(Server.absence.resign(start_with_robots(mal, 1))) }
+    expect gather([mal]) fails e and e.message.contains("You've been in 300 hotels")
   })
 }
