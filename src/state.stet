@@ -17,6 +17,10 @@ pub type UserName = Text
 // A robot waits this long, so that people can watch the last card take effect.
 const robot_pause = 3s
 
+// A dealt hotel is kept for good, so this stops one account from filling the server. It's enough
+// for a game every two minutes for ten hours.
+pub const max_hotels_a_day = 300
+
 pub data HotelIndexes {
   current: store.Index<Text>,         // The people who are waiting or playing there.
   past: store.Index<(Text, Moment)>,  // Those who have finished, in order of time.
@@ -47,6 +51,12 @@ pub type State {
 }
 
 pub State is store.Tables
+
+// Counts the hotels that this person is in now, or has finished with in the last 24 hours.
+pub fn State.hotels_today(self, user_id: Str, now: Moment) -> Int {
+  finished = @hotels.all_by(it => it.past).under(user_id).after((user_id, now - 24h)).count()
+  finished + @hotels.count_by(it => it.current, user_id)
+}
 
 pub const database = saved_state.Database<State>.new()
 
@@ -93,6 +103,16 @@ pub State is saved_state.Stored {
 
     kept_lobby = tx.keeps_rule("only the host adds or removes someone else", is_own_seat)
     proved require kept_lobby
+
+    is_within_limit = hotels.all_changes(before.hotels, (_, was, now) => {
+      hotel = now else return true
+      hotel.players.all(player => {
+        was?.has_player(player.id) == true
+          or after.hotels_today(player.id, tx.now) <= max_hotels_a_day
+      })
+    })
+
+    tx.guard_rule("nobody is seated in more hotels than a day allows", is_within_limit)
 
     is_dealt_once = hotels.all_changes(before.hotels, (_, was, now) => {
       if was?.game is none { return now?.game is none or now?.host_id == tx.user_id }

@@ -139,6 +139,32 @@ test "only the host adds or removes someone else" {
   expect is_allowed(user, db => db.hotels.put("ritz", with_cy)) == (user != "bo")
 }
 
+test "nobody is seated in more hotels than a day allows" {
+  // Cy has finished this many games, which all ended `elapsed` ago.
+  (finished, elapsed) = (each(299, 300), each(23h, 24h))
+  players = anns_hotel().players + [Player { id: "cy", name: "Cy" }]
+  var before = State {}
+  before.hotels.insert("ritz", anns_hotel())
+  for i in 0..finished {
+    before.hotels.insert("{i}", Hotel { ..won_hotel(), players: players[1..] })
+  }
+
+  // Cy joins Ann's hotel, or opens another.
+  (code, hotel) = each(
+    ("ritz", Hotel { ..anns_hotel(), players }),
+    ("savoy", Hotel { ..anns_hotel(), host_id: "cy", players: players[2..] }),
+  )
+  var after = copy before, tx = saved_state.fake_tx("cy", Moment.epoch() + elapsed, 0)
+  after.hotels.put(code, hotel)
+  saved_state.run_rules(before, after, edit tx)
+  if finished == 300 and elapsed == 23h {
+    expect tx.broken_rule.map(rule => "{rule}")
+      == "nobody is seated in more hotels than a day allows"
+  } else {
+    expect tx.broken_rule is none
+  }
+}
+
 test "only the host deals, and that fixes the seats" {
   rule = "only the host deals, and that fixes the seats"
   expect is_allowed("ann", db => deal(edit db, dealt_hotel()))
