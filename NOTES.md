@@ -8,6 +8,7 @@
 - **Can a lucky number be used twice?** Here it can't, so a win takes two different ones.
 - **Are unused lucky numbers shown when the game ends?** Here they never are.
 - **Can a game go on for ever?** Room numbers have no limit, but here a game that nobody has won after 1,000 turns ends with no winner. Most take 10 to 30.
+- **Should finished games be kept for ever?** Here they are, in the server's memory, at about 1 KB each. A daily limit keeps one account from filling it quickly, but anyone can make more accounts. The alternative is to delete a game some months after it ends.
 
 ## Rules that must always hold
 
@@ -44,5 +45,5 @@
 - A robot plays after three seconds, and knows only what a person in its seat would.
 - Before the deal, the host can close the hotel but can't leave it. Someone who is removed can come back with the code.
 - Whoever first asks for a rematch hosts it, with the same name, pace and robots. The others choose whether to join.
-- Nobody can be in more than 20 unfinished hotels at once.
+- Nobody can be in more than 20 unfinished hotels at once, or take a seat while those and the ones that they finished in the last 24 hours come to 300.
 - The first screen shows a player's last 20 finished games, and a logbook its last 40 entries.

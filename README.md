@@ -46,6 +46,7 @@ Create an account with the code that `stet run` prints in place of mailing it, a
 
 - A hand has three different lucky numbers from 21 to 50, a hotel has six seats at most, and a request's room is from 1 to 9.
 - Only staff can set someone else's name.
+- Nobody is seated in more than 300 hotels a day.
 - The rules for every mutation and job are also checked before each change is saved.
 
 ## What's only tested

@@ -7,7 +7,7 @@ import ./account
 import ./game { Game }
 import ./hand { Hand }
 import ./hotel { Hotel, Player }
-import ./state { State }
+import ./state { max_hotels_a_day, State }
 
 const max_current_hotels = 20
 const past_hotels_shown = 20
@@ -23,9 +23,13 @@ pub fn past_hotels(db: State, user_id: Str) -> List<(Text, Hotel)> {
 }
 
 // For someone who is about to take a seat, as a host or a friend.
-pub fn new_player(db: State, user_id: Str) -> Player {
+pub fn new_player(db: State, user_id: Str, now: Moment) -> Player {
   if db.hotels.count_by(it => it.current, user_id) >= max_current_hotels {
     fail calls.invalid("You're in {max_current_hotels} hotels already. Finish or leave one first.")
+  }
+
+  if db.hotels_today(user_id, now) >= max_hotels_a_day {
+    fail calls.invalid("You've been in {max_hotels_a_day} hotels in a day. Come back tomorrow.")
   }
 
   Player { id: user_id, name: account.name_of(db, user_id) }

@@ -60,6 +60,6 @@ pub fn random_code() -> Text { codes.from_bytes(Random.bytes(codes.length)) }
 // Opens a hotel whose host is the user.
 pub fn add(edit db: State, tx: Tx, code: Str, name: HotelName, pace: Pace, robots: [Player]) {
   if db.hotels.has(code) { fail calls.invalid("That didn't work. Please try again.") }
-  players = [access.new_player(db, tx.user_id)] + robots
+  players = [access.new_player(db, tx.user_id, tx.now)] + robots
   db.hotels.insert(code, Hotel { name, host_id: tx.user_id, pace, players, changed: tx.now })
 }

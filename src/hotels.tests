@@ -5,6 +5,7 @@ import ./absence
 import ./dealing { game_seen_by, start_game }
 import ./lobby { gather }
 import ./main { play }
+import ./rematch
 import ./robots { start_with_robots }
 import ./turns { Duel, play_out, start_duel }
 
@@ -89,7 +90,21 @@ test "one account can't fill the server with finished games" {
   set_time_limit(3m)
   play(() => {
     mal = joined("mal")
-    for _ in 0..300 { mal.send(Server.absence.resign(start_with_robots(mal, 1))) }
-    expect gather([mal]) fails e and e.message.contains("You've been in 300 hotels")
+    var last = ""
+    for _ in 0..300 {
+      last = start_with_robots(mal, 1)
+      mal.send(Server.absence.resign(last))
+    }
+
+    kill()
+    start([])
+    wait(23h)
+    joining = Server.lobby.join(gather([joined("bo")]))
+    refusal = "You've been in 300 hotels"
+    expect gather([mal]) fails e and e.message.contains(refusal)
+    expect mal.send(joining) fails e and e.message.contains(refusal)
+    expect mal.send(Server.rematch.play_again(last)) fails e and e.message.contains(refusal)
+    wait(1h)
+    mal.send(joining)
   })
 }

@@ -8,13 +8,13 @@ import ./hotel { Hotel, Player }
 import ./state { State }
 
 export mutation join(_user: User, edit db: State, edit tx: Tx, code: Text) {
-  take_seat(edit db, tx.user_id, code)
+  take_seat(edit db, tx, code)
 }
 
-pub fn take_seat(edit db: State, user_id: Str, code: Str) {
+pub fn take_seat(edit db: State, tx: Tx, code: Str) {
   var hotel = access.invitation(db, code)
-  if hotel.has_player(user_id) { return }
-  add_player(edit hotel, access.new_player(db, user_id))
+  if hotel.has_player(tx.user_id) { return }
+  add_player(edit hotel, access.new_player(db, tx.user_id, tx.now))
   db.hotels.put(code, hotel)
 }
 

@@ -20,7 +20,7 @@ Rematch is backend.Change {
     if last.game?.is_over() != true { fail calls.invalid("This game isn't over yet.") }
 
     if last.rematch is some(next_code) and waiting_host(db, last) is not none {
-      lobby.take_seat(edit db, tx.user_id, next_code)
+      lobby.take_seat(edit db, tx, next_code)
       return next_code
     }
 
