@@ -1,0 +1,35 @@
+// A device's clock may be wrong. A scene's browsers all follow the simulated clock, so these tests
+// make the server's differ from it instead.
+import test_tabs { css }
+import server/scenarios { wait }
+import ./main
+import ./turns { Duel, start_duel }
+
+with scenarios, test_tabs
+
+// Like `main.play`, but each device's clock is this far behind the server's.
+fn play_with_lag(lag: Duration, scene: fn()) {
+  scenarios.run(shifted_main, settings: main.scene_settings() + ["LAG_MS={lag.ms()}"], scene)
+}
+
+fn shifted_main() -> u8 {
+  lag_ms = Env.get("LAG_MS")?.to_int() else panic("LAG_MS is set")
+  with Clock = ShiftedClock { by: Duration.from_ms(lag_ms) } { main.main() }
+}
+
+shared type ShiftedClock { by: Duration }
+
+ShiftedClock is Clock {
+  forward monotonic, monotonic_micros
+
+  fn now(self) -> Moment { Clock.now() + @by }
+}
+
+test "a player whose clock is five minutes slow is shown the time that they really have" {
+  play_with_lag(5m, () => {
+    Duel { code, first, .. } = start_duel()
+    tab = first.open_tab("/hotels/{code}")
+    wait(90s)
+    expect tab.texts(css("[role=timer]")) == ["0:30"]
+  })
+}
