@@ -2,6 +2,7 @@
 // make the server's differ from it instead.
 import test_tabs { css }
 import server/scenarios { wait }
+import ./absence
 import ./main
 import ./turns { Duel, start_duel }
 
@@ -31,5 +32,24 @@ test "a player whose clock is five minutes slow is shown the time that they real
     tab = first.open_tab("/hotels/{code}")
     wait(90s)
     expect tab.texts(css("[role=timer]")) == ["0:30"]
+  })
+}
+
+test "whatever their clocks say, both players see the time run out just when a skip is accepted" {
+  set_time_limit(2m)
+  play_with_lag(each(-25h, -5m, -20s, 20s, 5m, 25h), () => {
+    Duel { code, first, second } = start_duel()
+    tabs = [first, second].map(player => player.open_tab("/hotels/{code}"))
+    for turn, (late, rival) in [(0, 1), (1, 0)] {
+      skipping = Server.absence.skip(code, turn + 1)
+      wait(117s)
+      expect tabs.all(tab => tab.texts(css("[role=timer]")) is ["0:03" | "0:04"])
+      expect [first, second][rival].send(skipping) fails e and e.message.contains("still have time")
+
+      wait(4s)
+      expect tabs[late].is_visible("Time's up. Play before you're skipped.")
+      expect tabs[rival].has_text(css("main header"), "Skip ")
+      [first, second][rival].send(skipping)
+    }
   })
 }
