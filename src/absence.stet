@@ -1,11 +1,14 @@
 // Keeps a game going when one of its players can't.
 import calls
-import server/backend { Tx, User }
+import server/backend { Now, Tx, User }
 import ./access
 import ./hotel { Hotel }
 import ./logbook
 import ./state { State }
 import ./turns
+
+// A turn ends by the server's clock, so the page counts down by that too.
+export query server_time(_user: User, now: Now) -> Moment { now }
 
 // A late player can still play until a rival does this, so friends may be as patient as they like.
 export mutation skip(_user: User, edit db: State, edit tx: Tx, code: Text, turn: Int) {

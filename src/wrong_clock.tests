@@ -43,7 +43,7 @@ test "whatever their clocks say, both players see the time run out just when a s
     for turn, (late, rival) in [(0, 1), (1, 0)] {
       skipping = Server.absence.skip(code, turn + 1)
       wait(117s)
-      expect tabs.all(tab => tab.texts(css("[role=timer]")) is ["0:03" | "0:04"])
+      expect tabs.all(tab => tab.texts(css("[role=timer]")) == ["0:03"])
       expect [first, second][rival].send(skipping) fails e and e.message.contains("still have time")
 
       wait(4s)
@@ -51,5 +51,18 @@ test "whatever their clocks say, both players see the time run out just when a s
       expect tabs[rival].has_text(css("main header"), "Skip ")
       [first, second][rival].send(skipping)
     }
+  })
+}
+
+test "the countdown stays right if the server's time comes late, or not at all" {
+  play_with_lag(5m, () => {
+    Duel { code, first, .. } = start_duel()
+    tab = first.open_tab("/hotels/{code}")
+    tab.set_network(
+      each(:late_reply(1500ms), :lost_request(99)),
+      only: "/_calls/absence/server_time",
+    )
+    wait(50s)
+    expect tab.texts(css("[role=timer]")) == ["1:10"] and tab.count(css("[role=alert] *")) == 0
   })
 }

@@ -4,14 +4,26 @@ import ../../src/absence
 import ../../src/hotel_view { GameView, HotelView }
 import ./wording
 
+// How far this device's clock is behind the server's.
+var lag = 0s
+
 pub view TurnClock(hotel: HotelView, game: GameView) {
-  var now = Clock.now()
+  var device_time = Clock.now()
+  live now = @device_time + @lag
+
+  // This goes on asking, since a call can fail and a device's clock can be reset.
+  task compare_clocks {
+    loop {
+      await measure_lag() catch _ {}
+      await sleep(30s)
+    }
+  }
 
   task tick {
     restart on game.turn_ends
 
     loop {
-      @now = Clock.now()
+      @device_time = Clock.now()
       await sleep(1s)
     }
   }
@@ -28,6 +40,14 @@ pub view TurnClock(hotel: HotelView, game: GameView) {
       "Skip {wording.name_of(hotel, game.current)}'s turn"
     </button>
   }
+}
+
+// The server read its clock at some time during the call. This corrects `lag` no further than that
+// shows it to be wrong, so a slow reply can't upset it.
+fn measure_lag() {
+  asked = Clock.now()
+  server_time = await Server.absence.server_time()
+  @lag = max(server_time - Clock.now(), min(@lag, server_time - asked))
 }
 
 fn time_left(time: Duration) -> Text {
