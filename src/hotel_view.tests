@@ -1,6 +1,6 @@
 // These read a game's screen back, and compare it with what each player was dealt and did.
 import test_tabs { BrowserTab, css }
-import server/scenarios { becomes_true, kill, start }
+import server/scenarios { becomes_true, kill, start, wait }
 import ../share/guests { move_all, vacancies }
 import ../share/rooms
 import ./account { joined }
@@ -55,6 +55,17 @@ test "a rival's turn appears without a reload" {
     expect becomes_true(2s, () => tab.is_visible("Your turn"))
     expect tab.texts(css(".logbook li")) == ["{rival} played {card.title} and took room 7."]
     expect tab.texts(css(".window.occupied")) == ["7"]
+  })
+}
+
+test "a tab that's behind another says in its title that it's the player's turn" {
+  play(() => {
+    Duel { code, first, second } = start_duel()
+    tab = second.open_tab("/hotels/{code}")
+    tab.hide()
+    wait(5s)
+    first.send(plain_move(first, code))
+    expect becomes_true(15s, () => tab.title() == "Your turn · The Ritz")
   })
 }
 
