@@ -3,8 +3,10 @@ import test_tabs { BrowserTab, css }
 import server/scenarios { becomes_true, kill, start, wait }
 import ../share/guests { move_all, vacancies }
 import ../share/rooms
+import ./absence
 import ./account { joined }
 import ./dealing { game_seen_by, start_game }
+import ./lobby { gather }
 import ./main { play }
 import ./stacked_deal { hand_with, play_with_hands }
 import ./turns { Duel, plain_move, play_out, start_duel }
@@ -66,6 +68,28 @@ test "a tab that's behind another says in its title that it's the player's turn"
     wait(5s)
     first.send(plain_move(first, code))
     expect becomes_true(15s, () => tab.title() == "Your turn · The Ritz")
+  })
+}
+
+test "a hidden tab's title keeps up with a shown one's, from the lobby to the end of a game" {
+  set_time_limit(2m)
+  play_with_hands([hand_with([21, 22, 23], [])], () => {
+    (ann, bo, cy) = (joined("ann"), joined("bo"), joined("cy"))
+    code = gather([ann, bo, cy])
+    (shown, hidden) = (bo.open_tab("/hotels/{code}"), bo.open_tab("/hotels/{code}", "phone"))
+    hidden.hide()
+    for (player, call, pause, headline) in [
+      (ann, Server.dealing.deal(code), 5s, "ann's turn"),
+      (ann, Server.turns.play(code, 1, :next_door, 1), 5s, "Your turn"),
+      (cy, Server.absence.skip(code, 2), 2m, "cy's turn"),
+      (cy, Server.absence.resign(code), 5s, "ann's turn"),
+      (ann, Server.absence.resign(code), 5s, "Nobody wins"),
+    ] {
+      wait(pause)
+      player.send(call)
+      wait(11s)
+      expect shown.title() == "{headline} · The Ritz" and hidden.title() == shown.title()
+    }
   })
 }
 
