@@ -39,7 +39,7 @@
 - Lucky numbers are from 21 to 50. Two players may be dealt the same one.
 - Each player has their own shuffled deck of the nine cards, and holds three. A played card goes to the bottom.
 - The first player is drawn by lot, and play goes round in the order that seats were taken.
-- A turn lasts two minutes or a day, as the host chose, by the server's clock. A late player can still play until a rival skips them. No mail says whose turn it is.
+- A turn lasts two minutes or a day, as the host chose, by the server's clock. A late player can still play until a rival skips them. No mail says whose turn it is, but the tab's title does. A hidden tab checks every ten seconds, if its browser lets it.
 - A player who resigns can still watch. Their guests go on moving.
 - A game ends with no winner if only one player is left, or only robots.
 - A robot plays after three seconds, and knows only what a person in its seat would.
