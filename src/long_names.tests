@@ -1,11 +1,14 @@
 // Players choose the names that everyone else's screen has to find room for.
 import test_tabs { BrowserTab, css }
-import server/scenarios
+import server/scenarios { becomes_true, wait }
 import ./absence
-import ./account { joined }
+import ./account { joined, signed_in }
 import ./dealing { start_game }
+import ./lobby { gather }
 import ./main { play }
 import ./rematch
+import ./stacked_deal { hand_with, play_with_hands }
+import ./turns
 
 with scenarios, test_tabs
 
@@ -22,5 +25,43 @@ test "a friend's long name doesn't push the rematch button off a phone" {
     tab = ann.open_tab("/hotels/{code}")
     tab.resize(390, 800)
     expect fits(tab)
+  })
+}
+
+fn expect_to_fit(tab: BrowserTab, showing: Str) {
+  expect becomes_true(2s, () => tab.screen().contains(showing))
+  expect fits(tab)
+}
+
+test "every screen that shows a name fits a phone, with the longest names that are allowed" {
+  set_time_limit(3m)
+  name = "W".repeat(100)
+  play_with_hands([hand_with([21, 22, 23], [:next_door, :elevator, :double])], () => {
+    (ann, bo) = (joined("ann", name), joined("bo", name))
+    code = gather([ann, bo], name.first_bytes(40))
+    (game, home) = (ann.open_tab("/hotels/{code}"), ann.open_tab("/", "phone"))
+    people = signed_in("admin").open_tab("/people")
+    for tab in [game, home, people] {
+      tab.resize(360, 800)
+      expect_to_fit(tab, name)
+    }
+
+    // Bo's guest goes from 1 to 11, and then checks out of 22.
+    ann.send(Server.dealing.deal(code))
+    ann.send(Server.turns.play(code, 1, :next_door, 9))
+    bo.send(Server.turns.play(code, 2, :next_door, 1))
+    expect_to_fit(game, "{name} played Next door")
+    ann.send(Server.turns.play(code, 3, :elevator, 9))
+    bo.send(Server.turns.play(code, 4, :double, 9))
+    expect_to_fit(game, "{name}'s bird checked out")
+
+    ann.send(Server.turns.play(code, 5, :three_along, 1))
+    wait(2m)
+    expect_to_fit(game, "Skip ")
+    expect_to_fit(home, "{name}'s turn")
+
+    bo.send(Server.absence.resign(code))
+    _ = bo.send(Server.rematch.play_again(code))
+    expect_to_fit(game, "rematch")
   })
 }
