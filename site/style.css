@@ -38,6 +38,9 @@
 
 .flow > section { border-color: var(--border) }
 
+/* For a button that has a player's name in it, which can be wider than a phone. */
+.named { max-width: 100%; height: auto; white-space: normal; overflow-wrap: anywhere }
+
 .eyebrow {
   color: var(--brass);
   font: 600 .75rem var(--font-sans);

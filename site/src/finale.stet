@@ -26,7 +26,7 @@ pub view Finale(hotel: HotelView, game: GameView) {
       <p class="muted">"The lucky numbers that weren't used stay secret."</p>
     </div>
     <button
-      class="primary"
+      class="primary named"
       on.click={
         code = await Server.rematch.play_again(hotel.code)
         router.push("/hotels/{code}")

@@ -21,7 +21,7 @@ h1 { margin: 0; color: var(--ivory); font-size: 1.75rem }
   .game header .row { gap: 0 }
   .game h1 { font-size: 1.4rem }
   .game .eyebrow { display: none }
-  .last-card { min-height: 2lh }
+  .last-card { min-height: 2lh; overflow-wrap: anywhere }
 }
 
 @media (width < 60rem) {

@@ -36,7 +36,7 @@ pub view TurnClock(hotel: HotelView, game: GameView) {
   } else if game.current == game.my_seat {
     <span class="badge warning" role="timer">"Time's up. Play before you're skipped."</span>
   } else {
-    <button on.click={await Server.absence.skip(hotel.code, game.turn)}>
+    <button class="named" on.click={await Server.absence.skip(hotel.code, game.turn)}>
       "Skip {wording.name_of(hotel, game.current)}'s turn"
     </button>
   }
