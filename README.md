@@ -28,7 +28,7 @@ Create an account with the code that `stet run` prints in place of mailing it, a
 - A deck changes only by its owner's turn. Lucky numbers, logbook entries and finished games never change.
 
 **Secrets** (src/secrecy.stet)
-- Apart from the checks above, only three pieces of code can look inside a saved hand: a hotel's screen, a robot's choice and a turn.
+- Apart from the checks above, only three pieces of code can look inside a saved hand: a hotel's screen, a robot's choice and a turn. No index can, and only the robots' job can ask for a robot's choice.
 - A screen, a robot's choice and a turn's refusal are the same whatever anyone else holds.
 - Outside its own hand, an unused lucky number makes no difference to what a turn saves, unless it checks a guest out. Nor does an unplayed card. A deal saves nothing of a hand in any other table.
 - Just its players get a game on their screen. They're sent its guests, checkouts, turn and winners as saved, with their own numbers and cards.
@@ -38,7 +38,8 @@ Create an account with the code that `stet run` prints in place of mailing it, a
 - They take the word of Stet's store and libraries, and of its sign-in for who is calling.
 - They say nothing of a call that panics, which saves nothing, or of how long a call takes.
 - They cover each change that this build makes, and not rows that were saved in some other way.
-- The saved rules know the robots' job only as a change with no user, which is true of a visitor's too. A claim in src/main.stet keeps other code from calling `take_turn`.
+- The saved rules know the robots' job only as a change with no user, which is true of a visitor's too. Claims in src/main.stet keep other code from calling `take_turn`, and from reading the robot's hand to play for it.
+- Any code could test a guess at a whole hand by comparing it with the saved one, since no claim can forbid `==`. Only the rules make that comparison today.
 - Only a turn and a hotel's screen are proved to be accepted when they should be.
 - A robot's moves hint at its own numbers, as a person's do.
 

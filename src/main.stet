@@ -24,8 +24,14 @@ import ./turns
 // No other code can look inside a saved hand.
 claim never uses private_rows.read_as except [access.own_hand, state.State.rules]
 
+// Nor can an index, which any query could then search.
+claim never uses private_rows.Private.read_for_index
+
 // And only these can ask for one. secrecy.stet has a proof about each.
 claim never uses access.own_hand except [hotel_view.get, robots.choose_move, turns.take_turn]
+
+// A robot's choice shows a card that it holds, so it's only made in order to be played.
+claim never uses robots.choose_move except [robots.keep_playing]
 
 // A turn is only taken by its player, or by the job that plays for the robots.
 claim never uses turns.take_turn except [robots.keep_playing, turns.play]
