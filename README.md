@@ -29,6 +29,7 @@ Create an account with the code that `stet run` prints in place of mailing it, a
 
 **Secrets** (src/secrecy.stet)
 - Apart from the checks above, only three pieces of code can look inside a saved hand: a hotel's screen, a robot's choice and a turn. No index can, and only the robots' job can ask for a robot's choice.
+- A deal gives each seat the hand that was drawn for it.
 - A screen, a robot's choice and a turn's refusal are the same whatever anyone else holds.
 - Outside its own hand, an unused lucky number makes no difference to what a turn saves, unless it checks a guest out. Nor does an unplayed card. A deal saves nothing of a hand in any other table.
 - Just its players get a game on their screen. They're sent its guests, checkouts, turn and winners as saved, with their own numbers and cards.

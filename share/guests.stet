@@ -42,6 +42,8 @@ pub fn Guest.moved_by(self, card: Card) -> Guest {
 }
 
 pub fn move_all(guests: [Guest], card: Card) -> List<Guest> {
+  claim result.size == guests.size
+  claim every i in 0..guests.size { result[i] == guests[i].moved_by(card) }
   claim if are_apart(guests) { are_apart(result) }
 
   moved = guests.map(guest => guest.moved_by(card))

@@ -9,6 +9,7 @@ import ./hand { Hand, random_hand }
 import ./lobby
 import ./state { State }
 import ./hotel { Hotel }
+import ./turn_spec { hand_of }
 
 // Every number of players divides this, so each of them is as likely to go first.
 const lots = 60
@@ -32,6 +33,13 @@ Deal is backend.Change {
         and PlayerCount.of(was.players.size) is some(seats)
         and db.hotels.row(@code)
           == Hotel { ..was, game: Game(seats, @lot % seats), changed: tx.now }
+    }
+
+    // Each seat gets the hand that was drawn for it, so nobody's own numbers tell them a rival's.
+    claim if succeeds and db.hotels.row(@code) is some(dealt) {
+      every seat in 0..dealt.players.size {
+        hand_of(db, @code, dealt.players[seat].id) == @hands.get(seat)
+      }
     }
 
     var hotel = access.as_host(db, tx.user_id, @code)
