@@ -22,7 +22,7 @@ Create an account with the code that `stet run` prints in place of mailing it, a
 - A robot chooses a card that it holds, and a legal room.
 
 **Every mutation and job, even one that's added later** (src/state.stet)
-- Only the host closes a hotel, adds or removes someone else, or deals. A hotel is dealt once, and its game begins empty, with a hand for each player.
+- Only the host closes a hotel, adds or removes someone else, or deals. Anyone else can only take the last seat, as a person, or give up their own. A hotel is dealt once, and its game begins empty, with a hand for each player.
 - A game changes only by a legal turn with a held card, a skip or a resignation, and its logbook gains just that entry.
 - No user can play another's turn or a robot's, or resign for someone else. Only a rival who is still playing can skip a turn, and only once its full time has run out.
 - A deck changes only by its owner's turn. Lucky numbers, logbook entries and finished games never change.

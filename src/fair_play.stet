@@ -19,10 +19,17 @@ fn acts_for(user_id: Str, hotel: Hotel, seat: Seat) -> Bool {
   player.id == user_id or (player.is_robot and user_id == no_user)
 }
 
-pub fn leaves_others_seated(was: Hotel?, now: Hotel?, user_id: Str) -> Bool {
+// Whether the name and the pace stay, and the user at most gives up their seat or takes the last.
+pub fn changes_only_own_seat(was: Hotel?, now: Hotel?, user_id: Str) -> Bool {
   (some(earlier), some(later)) = (was, now) else return true
-  earlier.players.all(player => player.id == user_id or later.players.has(player))
-    and later.players.all(player => player.id == user_id or earlier.players.has(player))
+  if later.name != earlier.name or later.pace != earlier.pace { return false }
+  if later.players == earlier.players { return true }
+  if earlier.has_player(user_id) {
+    return later.players == earlier.players.filter(player => player.id != user_id)
+  }
+
+  newcomer = later.players.last() else return false
+  newcomer.id == user_id and not newcomer.is_robot and later.players == earlier.players + [newcomer]
 }
 
 pub fn moves_guests_in_turn(was: Hotel?, now: Hotel?, user_id: Str) -> Bool {

@@ -98,10 +98,10 @@ pub State is saved_state.Stored {
     proved require kept_hosts
 
     is_own_seat = hotels.all_changes(before.hotels, (_, was, now) => {
-      fair_play.leaves_others_seated(was, now, tx.user_id) or was?.host_id == tx.user_id
+      fair_play.changes_only_own_seat(was, now, tx.user_id) or was?.host_id == tx.user_id
     })
 
-    kept_lobby = tx.keeps_rule("only the host adds or removes someone else", is_own_seat)
+    kept_lobby = tx.keeps_rule("only the host changes more than their own seat", is_own_seat)
     proved require kept_lobby
 
     is_within_limit = hotels.all_changes(before.hotels, (_, was, now) => {

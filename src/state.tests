@@ -139,6 +139,22 @@ test "only the host adds or removes someone else" {
   expect is_allowed(user, db => db.hotels.put("ritz", with_cy)) == (user != "bo")
 }
 
+test "a friend can't change a hotel's name, pace or order, sit twice or pass for a robot" {
+  [ann, bo] = anns_hotel().players else never
+  (user, hotel) = each(
+    ("bo", Hotel { ..anns_hotel(), name: "Bo's" }),
+    ("bo", Hotel { ..anns_hotel(), pace: :leisurely }),
+    ("bo", Hotel { ..anns_hotel(), players: [bo, ann] }),
+    ("bo", Hotel { ..anns_hotel(), players: [ann, bo, bo] }),
+    (
+      "cy",
+      Hotel { ..anns_hotel(), players: [ann, bo, Player { id: "cy", name: "Cy", is_robot: true }] },
+    ),
+  )
+  expect rule_broken_by(user, db => db.hotels.put("ritz", hotel))
+    == "only the host changes more than their own seat"
+}
+
 test "nobody is seated in more hotels than a day allows" {
   // Cy has finished this many games, which all ended `elapsed` ago.
   (finished, elapsed) = (each(299, 300), each(23h, 24h))
