@@ -9,6 +9,10 @@
 - **Are unused lucky numbers shown when the game ends?** Here they never are.
 - **Can a game go on for ever?** Room numbers have no limit, but here a game that nobody has won after 1,000 turns ends with no winner. Most take 10 to 30.
 - **Should finished games be kept for ever?** Here they are, in the server's memory, at about 1 KB each. A daily limit keeps one account from filling it quickly, but anyone can make more accounts. The alternative is to delete a game some months after it ends.
+- **May a robot's moves give its numbers away?** Here a robot always plays its best move, so someone who works through its rule can sometimes be sure of an unused number. The alternative is to have it choose at random among good moves.
+- **Should removing someone keep them out?** Here they can come back with the code, even just before the deal, which then seats them for good. The host's only remedy is to close the hotel. The alternative is to bar them.
+- **Should the last player left win?** The spec says only that two checkouts win. So here someone who is about to lose a game for two can resign, and nobody wins.
+- **Should a turn's clock stop while the server is down?** Here it doesn't, so after an outage a rival can skip someone who had no chance to play.
 
 ## Rules that must always hold
 
@@ -43,7 +47,7 @@
 - A player who resigns can still watch. Their guests go on moving.
 - A game ends with no winner if only one player is left, or only robots.
 - A robot plays after three seconds, and knows only what a person in its seat would.
-- Before the deal, the host can close the hotel but can't leave it. Someone who is removed can come back with the code.
-- Whoever first asks for a rematch hosts it, with the same name, pace and robots. The others choose whether to join.
+- Before the deal, the host can close the hotel but can't leave it.
+- Whoever first asks for a rematch hosts it, with the same name, pace and robots. The others choose whether to join. Once it's dealt or closed, the next to ask hosts another.
 - Nobody can be in more than 20 unfinished hotels at once, or take a seat while those and the ones that they finished in the last 24 hours come to 300.
 - The first screen shows a player's last 20 finished games, and a logbook its last 40 entries.

@@ -42,7 +42,7 @@ Create an account with the code that `stet run` prints in place of mailing it, a
 - The saved rules know the robots' job only as a change with no user, which is true of a visitor's too. Claims in src/main.stet keep other code from calling `take_turn`, and from reading the robot's hand to play for it.
 - Any code could test a guess at a whole hand by comparing it with the saved one, since no claim can forbid `==`. Only the rules make that comparison today.
 - Only a turn and a hotel's screen are proved to be accepted when they should be.
-- A robot's moves hint at its own numbers, as a person's do.
+- A robot's moves hint at its own numbers, and more surely than a person's, since it follows a fixed rule.
 
 ## What's checked as it runs
 
@@ -55,6 +55,7 @@ Create an account with the code that `stet run` prints in place of mailing it, a
 
 - That a valid deal, join, skip, resignation or rematch is accepted, and that robots play when they're due.
 - The shuffle, the draw for who goes first, rematches and the limit of 20 hotels.
+- That the host keeps a seat, and gives nobody two.
 - The list of one's hotels, and which logbook entries are sent.
 - That over a whole game and its routes, a rival can't tell what a player was dealt, and that someone without a seat can't follow it.
 - That no request panics. Races, lost replies, crashes and restarts.
