@@ -19,7 +19,7 @@ pub fn seen_by(person: TestClient, code: Str) -> HotelView {
   person.send(Server.hotel_view.get(code))
 }
 
-fn names(person: TestClient, code: Str) -> List<Text> {
+pub fn names(person: TestClient, code: Str) -> List<Text> {
   seen_by(person, code).players.map(player => player.name)
 }
 
