@@ -32,6 +32,30 @@ pub fn changes_only_own_seat(was: Hotel?, now: Hotel?, user_id: Str) -> Bool {
   newcomer.id == user_id and not newcomer.is_robot and later.players == earlier.players + [newcomer]
 }
 
+// Whether no person who was being kept out gains a seat.
+pub fn seats_nobody_removed(was: Hotel?, now: Hotel?) -> Bool {
+  (some(earlier), some(later)) = (was, now) else return true
+  later.players.all(player => {
+    player.is_robot or earlier.has_player(player.id) or not earlier.removed.has(player.id)
+  })
+}
+
+// Whether a change of seats keeps out just those who were, and the people that it removes. Any other
+// change can only let people back in.
+pub fn remembers_removals(was: Hotel?, now: Hotel?, user_id: Str) -> Bool {
+  later = now else return true
+  earlier = was else return later.removed.is_empty()
+  if later.players == earlier.players { return later.removed.all(id => earlier.removed.has(id)) }
+
+  unseated = earlier.players.filter(player => {
+    not player.is_robot and player.id != user_id and not later.has_player(player.id)
+  })
+
+  earlier.removed.all(id => later.removed.has(id))
+    and unseated.all(player => later.removed.has(player.id))
+    and later.removed.all(id => earlier.removed.has(id) or unseated.any(player => player.id == id))
+}
+
 pub fn moves_guests_in_turn(was: Hotel?, now: Hotel?, user_id: Str) -> Bool {
   (some(hotel), some(earlier), some(later)) = (was, was?.game, now?.game) else return true
   (later.guests == earlier.guests and later.checked_out == earlier.checked_out)

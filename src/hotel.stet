@@ -1,4 +1,5 @@
-// A hotel is where a group of friends plays one game. All of its players may see all of this.
+// A hotel is where a group of friends plays one game. Its players may see all of this but
+// `removed`, which is for the host.
 import ../share/house_rules { max_players, Pace, Seat }
 import ./game { Game }
 
@@ -17,6 +18,7 @@ pub data Hotel {
   game: Game? = none,     // It's none until the deal.
   changed: Moment,        // When it was opened, or after the deal, when this turn began.
   rematch: Text? = none,  // The code of the hotel that its players went on to.
+  removed: List<Text> = [],  // The ids of the people whom the host is keeping out.
 } where players.size <= max_players
 
 pub fn Hotel.seat_of(self, player_id: Str) -> Seat? {

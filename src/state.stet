@@ -104,6 +104,28 @@ pub State is saved_state.Stored {
     kept_lobby = tx.keeps_rule("only the host changes more than their own seat", is_own_seat)
     proved require kept_lobby
 
+    stays_out = hotels.all_changes(before.hotels, (_, was, now) => {
+      fair_play.seats_nobody_removed(was, now)
+    })
+
+    kept_out = tx.keeps_rule("nobody who is kept out gets a seat", stays_out)
+    proved require kept_out
+
+    is_hosts_list = hotels.all_changes(before.hotels, (_, was, now) => {
+      (some(earlier), some(later)) = (was, now) else return true
+      later.removed == earlier.removed or (earlier.host_id == tx.user_id and later.game is none)
+    })
+
+    kept_list = tx.keeps_rule("only the host says who is kept out, before the deal", is_hosts_list)
+    proved require kept_list
+
+    is_remembered = hotels.all_changes(before.hotels, (_, was, now) => {
+      fair_play.remembers_removals(was, now, tx.user_id)
+    })
+
+    kept_removals = tx.keeps_rule("just the people who were removed are kept out", is_remembered)
+    proved require kept_removals
+
     is_within_limit = hotels.all_changes(before.hotels, (_, was, now) => {
       hotel = now else return true
       hotel.players.all(player => {

@@ -11,6 +11,10 @@ fn anns_hotel() -> Hotel {
   Hotel { name: "The Ritz", host_id: "ann", pace: :brisk, changed: Moment.epoch(), players }
 }
 
+fn lobby_with(seated: [Str], removed: List<Text>) -> Hotel {
+  Hotel { ..anns_hotel(), players: seated.map(id => Player { id, name: id }), removed }
+}
+
 fn dealt_hotel() -> Hotel { Hotel { ..anns_hotel(), game: Game(2, first: 0) } }
 
 fn after_doubling(take game: Game) -> Hotel {
@@ -43,8 +47,9 @@ fn robots_hotel() -> Hotel {
 }
 
 // Returns the name of the first rule that `user_id` breaks by making this edit. Ann and Bo are
-// waiting in her hotel "ritz", it's her turn in "plaza" and "grand" and a robot's in "tesla", and
-// she has won in "astor". Each turn began `elapsed` ago.
+// waiting in her hotel "ritz", and in "carlton", from which she has removed Cy. It's her turn in
+// "plaza" and "grand" and a robot's in "tesla", and she has won in "astor". Each turn began
+// `elapsed` ago.
 fn rule_broken_by(
   user_id: Str,
   role: Int = 0,
@@ -53,6 +58,7 @@ fn rule_broken_by(
 ) -> Text? {
   var before = State {}
   before.hotels.insert("ritz", anns_hotel())
+  before.hotels.insert("carlton", lobby_with(["ann", "bo"], removed: ["cy"]))
   before.hotels.insert("plaza", dealt_hotel())
   before.hotels.insert("astor", won_hotel())
   before.hotels.insert("tesla", robots_hotel())
@@ -129,7 +135,7 @@ test "only its one host opens or closes a hotel" {
 
 test "only the host adds or removes someone else" {
   user = each("ann", "bo", "cy")
-  without_bo = Hotel { ..anns_hotel(), players: anns_hotel().players[..1] }
+  without_bo = lobby_with(["ann"], removed: if user == "bo" { [] } else { ["bo"] })
   with_cy = Hotel {
     ..anns_hotel(),
     players: anns_hotel().players + [Player { id: "cy", name: "Cy" }],
@@ -153,6 +159,35 @@ test "a friend can't change a hotel's name, pace or order, sit twice or pass for
   )
   expect rule_broken_by(user, db => db.hotels.put("ritz", hotel))
     == "only the host changes more than their own seat"
+}
+
+test "nobody who is kept out gets a seat, even from the host or as they're let back in" {
+  hotel = lobby_with(["ann", "bo", "cy"], removed: each(["cy"], []))
+  expect rule_broken_by(each("ann", "cy"), db => db.hotels.put("carlton", hotel))
+    == "nobody who is kept out gets a seat"
+}
+
+test "only the host says who is kept out, before the deal" {
+  rule = "only the host says who is kept out, before the deal"
+  expect is_allowed("ann", db => db.hotels.put("carlton", anns_hotel()))
+  expect rule_broken_by(each("bo", "cy", ""), db => db.hotels.put("carlton", anns_hotel())) == rule
+  expect rule_broken_by("bo", db => db.hotels.put("ritz", lobby_with(["ann"], ["bo"]))) == rule
+  expect rule_broken_by("ann", db => db.hotels.put("carlton", dealt_hotel())) == rule
+  too_late = Hotel { ..dealt_hotel(), removed: ["cy"] }
+  expect rule_broken_by("ann", db => db.hotels.put("plaza", too_late)) == rule
+}
+
+test "just the people who were removed are kept out" {
+  expect is_allowed("ann", db => db.hotels.put("carlton", lobby_with(["ann"], ["cy", "bo"])))
+  (code, hotel) = each(
+    ("carlton", lobby_with(["ann"], removed: ["cy"])),
+    ("carlton", lobby_with(["ann"], removed: ["bo"])),
+    ("carlton", lobby_with(["ann"], removed: ["cy", "bo", "di"])),
+    ("carlton", lobby_with(["ann", "bo"], removed: ["cy", "bo"])),
+    ("savoy", lobby_with(["ann"], removed: ["cy"])),
+  )
+  expect rule_broken_by("ann", db => db.hotels.put(code, hotel))
+    == "just the people who were removed are kept out"
 }
 
 test "nobody is seated in more hotels than a day allows" {
