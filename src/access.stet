@@ -40,6 +40,12 @@ pub fn invitation(db: State, code: Str) -> Hotel {
   db.hotels.get(code) else fail calls.not_found("No hotel has that code. It may have been closed.")
 }
 
+pub fn check_not_removed(hotel: Hotel, user_id: Str) {
+  if hotel.removed.has(user_id) {
+    fail calls.forbidden("The host removed you from this hotel.")
+  }
+}
+
 pub data Seated { hotel: Hotel, seat: Seat }
 
 pub fn as_player(db: State, user_id: Str, code: Str) -> Seated {

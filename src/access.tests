@@ -102,7 +102,7 @@ fn use_a_lobby(host: TestClient, friend: TestClient, name: Str) {
   friend.send(Server.lobby.leave(code))
   friend.send(Server.lobby.join(code))
   host.send(Server.lobby.remove(code, seen_by(host, code).players[1].id))
-  friend.send(Server.lobby.join(code))
+  expect friend.send(Server.lobby.join(code)) fails e and e.kind is :forbidden
 }
 
 fn play_a_short_game(host: TestClient, friend: TestClient, name: Str) {

@@ -38,6 +38,7 @@ pub data HotelView {
   my_seat: Seat?,
   is_hosting: Bool,
   is_dealt: Bool,
+  am_removed: Bool,
   game: GameView?,
 }
 
@@ -54,6 +55,7 @@ export query get(user: User, db: State, code: Text) -> HotelView {
     my_seat: hotel.seat_of(user.id),
     is_hosting: hotel.host_id == user.id,
     is_dealt: hotel.game is not none,
+    am_removed: hotel.removed.has(user.id),
     game: game_of(db, user.id, code, hotel),
   }
 }

@@ -14,6 +14,7 @@ export mutation join(_user: User, edit db: State, edit tx: Tx, code: Text) {
 pub fn take_seat(edit db: State, tx: Tx, code: Str) {
   var hotel = access.invitation(db, code)
   if hotel.has_player(tx.user_id) { return }
+  access.check_not_removed(hotel, tx.user_id)
   add_player(edit hotel, access.new_player(db, tx.user_id, tx.now))
   db.hotels.put(code, hotel)
 }
@@ -35,9 +36,12 @@ export mutation leave(_user: User, edit db: State, edit tx: Tx, code: Text) {
   db.hotels.put(code, hotel)
 }
 
+// A person stays out afterwards, unless they had already given up their seat.
 export mutation remove(_user: User, edit db: State, edit tx: Tx, code: Text, player_id: Text) {
   var hotel = access.as_host(db, tx.user_id, code)
+  is_seated_person = hotel.players.any(player => player.id == player_id and not player.is_robot)
   remove_player(edit hotel, player_id)
+  if is_seated_person { hotel.removed.push(player_id) }
   db.hotels.put(code, hotel)
 }
 

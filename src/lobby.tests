@@ -75,7 +75,8 @@ test "a newcomer follows the host's link, signs up and takes a seat" with test_t
 
     wait(1s)
     host.click("Remove bo")
-    expect becomes_true(2s, () => friend.is_visible("Take a seat"))
+    expect becomes_true(2s, () => friend.is_visible("The host removed you from this hotel."))
+    expect not friend.is_visible("Take a seat")
   })
 }
 

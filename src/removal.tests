@@ -1,11 +1,16 @@
 // Someone whom the host removes stays out of that hotel.
-import server/scenarios { TestClient }
+import tasks
+import test_tabs { css }
+import server/saved_state
+import server/scenarios { TestClient, becomes_true, kill, start }
 import ./absence
 import ./account { joined }
 import ./dealing { start_game }
+import ./hotel { Hotel, Player }
 import ./lobby { gather, names, seen_by }
 import ./main { play }
 import ./rematch
+import ./state { State }
 import ./hotels
 
 with scenarios
@@ -26,25 +31,106 @@ fn finished_game(people: [TestClient]) -> Text {
   code
 }
 
-test "someone who was removed can't sit down again before the deal" {
+test "someone who was removed can't sit down again, even after a restart" with test_tabs {
   play(() => {
     (ann, bo, cy) = (joined("ann"), joined("bo"), joined("cy"))
     code = gather([ann, bo, cy])
+    tab = cy.open_tab("/hotels/{code}")
     _ = remove(ann, code, "cy")
+    expect becomes_true(2s, () => tab.is_visible(refusal))
+    expect not tab.is_visible("Take a seat")
+    expect cy.send(Server.lobby.join(code)) fails e and e.message == refusal
+
+    kill()
+    start([])
     expect cy.send(Server.lobby.join(code)) fails e and e.message == refusal
     ann.send(Server.dealing.deal(code))
     expect names(ann, code) == ["ann", "bo"]
+    tab.reload()
+    expect tab.is_visible(refusal)
   })
 }
 
-test "someone who was removed from a rematch can't ask their way back into it" {
+// No mutation changes a member's name yet, so this edits the State.
+test "removal goes by the account, and not by its name" {
+  var db = State {}
+  players = [Player { id: "ann", name: "Ann" }]
+  hotel = Hotel { name: "The Ritz", host_id: "ann", pace: :brisk, changed: Moment.epoch(), players }
+  db.hotels.insert("ritz", Hotel { ..hotel, removed: ["cy"] })
+  db.names.put("cy", "Cyrus")
+  db.names.put("namesake", "Cy")
+  expect lobby.take_seat(edit db, saved_state.fake_tx("cy", Moment.epoch()), "ritz") fails e
+    and e.message == refusal
+  lobby.take_seat(edit db, saved_state.fake_tx("namesake", Moment.epoch()), "ritz")
+  expect db.hotels.get("ritz")?.players.map(player => player.id) == ["ann", "namesake"]
+}
+
+test "someone who was removed from a rematch can't ask their way back into it" with test_tabs {
   play(() => {
     (ann, bo, cy) = (joined("ann"), joined("bo"), joined("cy"))
-    again = Server.rematch.play_again(finished_game([ann, bo, cy]))
+    code = finished_game([ann, bo, cy])
+    again = Server.rematch.play_again(code)
     next = ann.send(again)
     expect cy.send(again) == next
     _ = remove(ann, next, "cy")
     expect cy.send(again) fails e and e.message == refusal
+    (bos, cys) = (bo.open_tab("/hotels/{code}"), cy.open_tab("/hotels/{code}"))
+    cys.click("Join ann's rematch")
+    expect cys.is_visible(refusal) and cys.address() == "/hotels/{code}"
     expect names(ann, next) == ["ann"] and cy.send(Server.hotels.mine()).current.is_empty()
+
+    bos.click("Join ann's rematch")
+    expect bos.texts(css("li strong")) == ["ann", "bo"]
+    ann.send(each(Server.dealing.deal(next), Server.lobby.close(next)))
+    expect becomes_true(2s, () => cys.is_visible("Play again"))
+    cys.click("Play again")
+    expect cys.texts(css("li strong")) == ["cy"] and cys.is_visible("Close the hotel")
+  })
+}
+
+test "removal covers one hotel, and neither the host's next nor its rematch" {
+  play(() => {
+    (ann, bo, cy) = (joined("ann"), joined("bo"), joined("cy"))
+    code = gather([ann, bo, cy])
+    _ = remove(ann, code, "cy")
+    expect names(ann, gather([ann, cy])) == ["ann", "cy"]
+
+    ann.send(Server.dealing.deal(code))
+    bo.send(Server.absence.resign(code))
+    next = ann.send(Server.rematch.play_again(code))
+    cy.send(Server.lobby.join(next))
+    expect names(ann, next) == ["ann", "cy"]
+  })
+}
+
+test "someone who was removed is told so, and not to make room or wait for a seat" {
+  play(() => {
+    (ann, cy) = (joined("ann"), joined("cy"))
+    code = gather([ann, cy])
+    _ = remove(ann, code, "cy")
+    for _ in 0..5 { ann.send(Server.lobby.add_robot(code)) }
+    for _ in 0..20 { _ = gather([cy]) }
+    expect cy.send(Server.lobby.join(code)) fails e and e.message == refusal
+  })
+}
+
+test "someone who asks for a seat at the moment of the deal isn't dealt in" {
+  set_time_limit(2m)
+  play(() => {
+    (ann, bo, cy) = (joined("ann"), joined("bo"), joined("cy"))
+    code = gather([ann, bo, cy])
+    _ = remove(ann, code, "cy")
+    requests = [(cy, Server.lobby.join(code)), (ann, Server.dealing.deal(code))]
+    first = each(0, 1)
+    simulate(only: [], () => {
+      replies = tasks.map_index(2, i => {
+        (person, call) = requests[(first + i) % 2]
+        person.post_call(call)
+      })
+
+      expect replies[first].contains(refusal)
+    })
+
+    expect names(ann, code) == ["ann", "bo"] and seen_by(ann, code).is_dealt
   })
 }

@@ -35,6 +35,8 @@ pub view Lobby(hotel: HotelView) {
             "Give up my seat"
           </button>
         </div>
+      } else if hotel.am_removed {
+        <p class="alert">"The host removed you from this hotel."</p>
       } else if hotel.is_dealt {
         <p class="alert">
           "This game has already begun. Ask the host to invite you to the next one."
