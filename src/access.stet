@@ -46,6 +46,11 @@ pub fn check_not_removed(hotel: Hotel, user_id: Str) {
   }
 }
 
+// The ids of the people who are kept out. Only the host is told, and only until the deal.
+pub fn removed_seen_by(hotel: Hotel, user_id: Str) -> List<Text> {
+  if hotel.host_id == user_id and hotel.game is none { hotel.removed } else { [] }
+}
+
 pub data Seated { hotel: Hotel, seat: Seat }
 
 pub fn as_player(db: State, user_id: Str, code: Str) -> Seated {

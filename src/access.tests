@@ -8,6 +8,7 @@ import ./lobby { gather, seen_by }
 import ./main { play }
 import ./people { invited }
 import ./rematch
+import ./removal { remove }
 import ./stacked_deal { hand_with, play_with_hands }
 import ./turns { Duel, plain_move, start_duel }
 import ./absence
@@ -71,6 +72,24 @@ test "neither an admin nor someone with the code can follow a game" with scenari
   })
 }
 
+test "no other player or outsider can tell whether someone was removed or left" with scenarios {
+  set_time_limit(5m)
+  two_worlds.run(play, worlds => {
+    (ann, bo, cy) = (joined("ann"), joined("bo"), joined("cy"))
+    code = gather([ann, bo, cy])
+    id = copy seen_by(ann, code).players[2].id
+    outsiders = [bo, joined("mal"), signed_in("admin")]
+    _ = worlds.secretly_either(
+      owner: ann,
+      outsiders: outsiders,
+      () => ann.post_call(Server.lobby.remove(code, id)),
+      () => cy.post_call(Server.lobby.leave(code)),
+    )
+
+    for outsider in outsiders { _ = outsider.post_call(Server.lobby.let_back_in(code, id)) }
+  })
+}
+
 // List what a lower role may use after `except`, so that a route that's added later is refused too.
 const only_for_admins = """
   /_calls/people/* except /_calls/people/list /_calls/people/invite /_calls/people/withdraw
@@ -101,8 +120,10 @@ fn use_a_lobby(host: TestClient, friend: TestClient, name: Str) {
   code = gather([host, friend], name)
   friend.send(Server.lobby.leave(code))
   friend.send(Server.lobby.join(code))
-  host.send(Server.lobby.remove(code, seen_by(host, code).players[1].id))
+  id = remove(host, code, "friend-{name}")
   expect friend.send(Server.lobby.join(code)) fails e and e.kind is :forbidden
+  host.send(Server.lobby.let_back_in(code, id))
+  friend.send(Server.lobby.join(code))
 }
 
 fn play_a_short_game(host: TestClient, friend: TestClient, name: Str) {

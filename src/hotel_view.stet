@@ -4,6 +4,7 @@ import ../share/cards { Card }
 import ../share/guests { Guest }
 import ../share/house_rules { LuckyNumber, Pace, Seat }
 import ./access
+import ./account
 import ./hand { Hand }
 import ./hotel { Hotel, Player }
 import ./logbook { Entry }
@@ -12,6 +13,8 @@ import ./state { State }
 import ./turn_spec { hand_of }
 
 pub data PlayerView { key id: Text, seat: Seat, name: Text, is_host: Bool, is_robot: Bool }
+
+pub data RemovedPerson { key id: Text, name: Text }
 
 pub data GameView {
   turn: Int,
@@ -35,6 +38,7 @@ pub data HotelView {
   name: Text,
   pace: Pace,
   players: List<PlayerView>,
+  removed: List<RemovedPerson>,
   my_seat: Seat?,
   is_hosting: Bool,
   is_dealt: Bool,
@@ -45,13 +49,16 @@ pub data HotelView {
 export query get(user: User, db: State, code: Text) -> HotelView {
   claim succeeds == db.hotels.has(code)
   claim if succeeds { is_true_view(result.game, db, user.id, code) }
+  claim if succeeds { shows_removals_rightly(result, db, user.id, code) }
 
   hotel = access.invitation(db, code)
+  removed = access.removed_seen_by(hotel, user.id)
   HotelView {
     code,
     name: hotel.name,
     pace: hotel.pace,
     players: players_of(hotel),
+    removed: removed.map(id => RemovedPerson { id, name: account.name_of(db, id) }),
     my_seat: hotel.seat_of(user.id),
     is_hosting: hotel.host_id == user.id,
     is_dealt: hotel.game is not none,
@@ -76,6 +83,14 @@ spec fn is_true_view(shown: GameView?, db: State, user_id: Str, code: Str) -> Bo
     and view.my_seat == seat
     and view.my_lucky == hand.lucky
     and every card: Card { view.my_cards.has(card) == hand.holds(card) }
+}
+
+// Each person is told whether they're kept out. Just the host gets the list, until the deal.
+spec fn shows_removals_rightly(view: HotelView, db: State, user_id: Str, code: Str) -> Bool {
+  hotel = db.hotels.row(code) else return false
+  if view.am_removed != hotel.removed.has(user_id) { return false }
+  if user_id != hotel.host_id or hotel.game is not none { return view.removed.is_empty() }
+  view.removed.map(person => person.id) == hotel.removed
 }
 
 fn players_of(hotel: Hotel) -> List<PlayerView> {

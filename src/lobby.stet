@@ -45,6 +45,21 @@ export mutation remove(_user: User, edit db: State, edit tx: Tx, code: Text, pla
   db.hotels.put(code, hotel)
 }
 
+export mutation let_back_in(_user: User, edit db: State, edit tx: Tx, code: Text, person_id: Text) {
+  // It lets just that person back in, and seats nobody.
+  claim if succeeds {
+    (old db).hotels.row(code) is some(was)
+      and db.hotels.row(code) is some(hotel)
+      and hotel.players == was.players
+      and every id: Text { hotel.removed.has(id) == (was.removed.has(id) and id != person_id) }
+  }
+
+  var hotel = access.as_host(db, tx.user_id, code)
+  check_not_dealt(hotel)
+  hotel.removed.retain(id => id != person_id)
+  db.hotels.put(code, hotel)
+}
+
 export mutation close(_user: User, edit db: State, edit tx: Tx, code: Text) {
   check_not_dealt(access.as_host(db, tx.user_id, code))
   db.hotels.remove(code)

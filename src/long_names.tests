@@ -4,7 +4,7 @@ import server/scenarios { becomes_true, wait }
 import ./absence
 import ./account { joined, signed_in }
 import ./dealing { start_game }
-import ./lobby { gather }
+import ./lobby { gather, seen_by }
 import ./main { play }
 import ./rematch
 import ./stacked_deal { hand_with, play_with_hands }
@@ -45,6 +45,12 @@ test "every screen that shows a name fits a phone, with the longest names that a
       tab.resize(360, 800)
       expect_to_fit(tab, name)
     }
+
+    bos_id = copy seen_by(ann, code).players[1].id
+    ann.send(Server.lobby.remove(code, bos_id))
+    expect_to_fit(game, "Let back in")
+    ann.send(Server.lobby.let_back_in(code, bos_id))
+    bo.send(Server.lobby.join(code))
 
     // Bo's guest goes from 1 to 11, and then checks out of 22.
     ann.send(Server.dealing.deal(code))

@@ -1,8 +1,8 @@
-// Someone whom the host removes stays out of that hotel.
+// Someone whom the host removes stays out of that hotel, until the host lets them back in.
 import tasks
 import test_tabs { css }
 import server/saved_state
-import server/scenarios { TestClient, becomes_true, kill, start }
+import server/scenarios { TestClient, becomes_true, kill, start, wait }
 import ./absence
 import ./account { joined }
 import ./dealing { start_game }
@@ -18,7 +18,7 @@ with scenarios
 const refusal = "The host removed you from this hotel."
 
 // Returns the id of the player who is removed.
-fn remove(host: TestClient, code: Str, name: Str) -> Text {
+pub fn remove(host: TestClient, code: Str, name: Str) -> Text {
   players = seen_by(host, code).players
   player = players.first_where(it => it.name == name) else panic("they have a seat")
   host.send(Server.lobby.remove(code, player.id))
@@ -132,5 +132,59 @@ test "someone who asks for a seat at the moment of the deal isn't dealt in" {
     })
 
     expect names(ann, code) == ["ann", "bo"] and seen_by(ann, code).is_dealt
+  })
+}
+
+test "just the host sees who was removed, and lets them back in, which seats nobody"
+    with test_tabs {
+  play(() => {
+    (ann, bo, cy) = (joined("ann"), joined("bo"), joined("cy"))
+    code = gather([ann, bo, cy])
+    address = "/hotels/{code}"
+    letting_in = Server.lobby.let_back_in(code, remove(ann, code, "cy"))
+    (anns, bos, cys) = (ann.open_tab(address), bo.open_tab(address), cy.open_tab(address))
+    expect anns.texts(css(".removed li div")) == ["cy"]
+    expect anns.texts(css(".removed button")) == ["Let back in"]
+    for (other, tab) in [(bo, bos), (cy, cys)] {
+      expect seen_by(other, code).removed.is_empty() and not tab.screen().contains("Let back in")
+      expect other.send(letting_in) fails e and e.kind is :forbidden
+    }
+
+    anns.click("Let back in: cy")
+    expect not anns.is_visible("Removed") and anns.texts(css("li strong")) == ["ann", "bo"]
+    expect becomes_true(2s, () => cys.is_visible("Take a seat"))
+    wait(1s)
+    cys.click("Take a seat")
+    expect names(ann, code) == ["ann", "bo", "cy"]
+  })
+}
+
+test "after the deal, nobody is listed or can be let back in" {
+  play(() => {
+    (ann, bo, cy) = (joined("ann"), joined("bo"), joined("cy"))
+    code = gather([ann, bo, cy])
+    letting_in = Server.lobby.let_back_in(code, remove(ann, code, "cy"))
+    ann.send(Server.dealing.deal(code))
+    expect ann.send(letting_in) fails e and e.message == "This game has already begun."
+    expect seen_by(ann, code).removed.is_empty() and seen_by(cy, code).am_removed
+  })
+}
+
+test "neither someone who gave up their seat nor a robot is kept out" {
+  play(() => {
+    (ann, bo) = (joined("ann"), joined("bo"))
+    code = gather([ann, bo])
+    late_removal = Server.lobby.remove(code, seen_by(ann, code).players[1].id)
+    for (person, call, seated) in [
+      (bo, Server.lobby.leave(code), "ann"),
+      (ann, late_removal, "ann"),
+      (bo, Server.lobby.join(code), "ann bo"),
+      (ann, Server.lobby.add_robot(code), "ann bo Cantor"),
+      (ann, Server.lobby.remove(code, "robot:Cantor"), "ann bo"),
+      (ann, Server.lobby.add_robot(code), "ann bo Cantor"),
+    ] {
+      person.send(call)
+      expect names(ann, code).join(" ") == seated and seen_by(ann, code).removed.is_empty()
+    }
   })
 }

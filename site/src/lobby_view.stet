@@ -49,6 +49,7 @@ pub view Lobby(hotel: HotelView) {
         </button>
       }
     </div>
+    if not hotel.removed.is_empty() { <RemovedPeople hotel={hotel}/> }
   </main>
 }
 
@@ -93,6 +94,26 @@ view PlayerRow(hotel: HotelView, player: PlayerView) {
       </button>
     }
   </li>
+}
+
+view RemovedPeople(hotel: HotelView) {
+  <div class="card stack">
+    <h2>"Removed"</h2>
+    <ul class="list removed" tabindex="-1">
+      for person in hotel.removed {
+        <li>
+          <div>{person.name}</div>
+          <button
+            class="ghost small"
+            aria-label="Let back in: {person.name}"
+            on.click={await Server.lobby.let_back_in(hotel.code, person.id)}
+          >
+            "Let back in"
+          </button>
+        </li>
+      }
+    </ul>
+  </div>
 }
 
 view HostButtons(hotel: HotelView) {
