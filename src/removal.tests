@@ -188,3 +188,58 @@ test "neither someone who gave up their seat nor a robot is kept out" {
     }
   })
 }
+
+// ## Against a plain model
+
+// Ann is the host, and each Friend is a place in `people`.
+type Friend = Int where 1 <= it <= 3
+
+type Step =
+  | join(Friend)
+  | leave(Friend)
+  | remove(Friend)
+  | let_back_in(Friend)
+  | add_and_remove_robot
+
+test "a lobby agrees with a plain model, whoever comes and goes" (steps: [Step; 16]) {
+  set_time_limit(3m)
+  play(() => {
+    everyone: List<Text> = ["ann", "bo", "cy", "di"]
+    people = everyone.map(name => joined(name))
+    (ann, code) = (people[0], gather(people))
+    ids = seen_by(ann, code).players.map(player => player.id)
+    var seated = copy everyone, kept_out = List<Text>()
+    for step in steps {
+      match step {
+        :join(i) => {
+          reply = people[i].post_call(Server.lobby.join(code))
+          expect reply.contains(refusal) == kept_out.has(everyone[i])
+          if not kept_out.has(everyone[i]) and not seated.has(everyone[i]) {
+            seated.push(everyone[i])
+          }
+        }
+        :leave(i) => {
+          _ = people[i].post_call(Server.lobby.leave(code))
+          seated.retain(name => name != everyone[i])
+        }
+        :remove(i) => {
+          ann.send(Server.lobby.remove(code, ids[i]))
+          if seated.has(everyone[i]) { kept_out.push(everyone[i]) }
+          seated.retain(name => name != everyone[i])
+        }
+        :let_back_in(i) => {
+          ann.send(Server.lobby.let_back_in(code, ids[i]))
+          kept_out.retain(name => name != everyone[i])
+        }
+        :add_and_remove_robot => {
+          ann.send(Server.lobby.add_robot(code))
+          _ = remove(ann, code, "Cantor")
+        }
+      }
+
+      view = seen_by(ann, code)
+      expect view.players.map(player => player.name) == seated
+      expect view.removed.map(person => person.name) == kept_out
+    }
+  })
+}
