@@ -1,7 +1,8 @@
 // One card can check out several guests, so a player can have three checkouts, and many can win.
 import test_tabs { css }
-import server/scenarios
+import server/scenarios { TestClient, becomes_true }
 import ../share/cards { Card }
+import ../share/house_rules { CheckInRoom, LuckyNumber }
 import ./account { joined }
 import ./dealing { start_game }
 import ./stacked_deal { hand_with, play_with_hands }
@@ -32,5 +33,91 @@ test "a third checkout is counted and listed" {
     tab = players[0].open_tab("/hotels/{code}")
     expect tab.texts(css(".scores small")) == ["3 checkouts", "0 of 2 checkouts"]
     expect tab.texts(css(".finale h2")) == ["You checked out of 21, 23 and 22"]
+  })
+}
+
+// ## Any number of checkouts for each of four players
+
+const names: List<Text> = ["Ann", "Bo", "Cy", "Di"]
+
+// After these turns, Bo's Double takes each seat's first three guests to `destinations`. None of
+// them has been in those rooms before, and no guest is ever in the `unreached` ones.
+const opening: List<(Card, CheckInRoom)> = [
+  (:neighbors, 7), (:neighbors, 1), (:neighbors, 6), (:neighbors, 3),
+  (:mirror, 5), (:mirror, 9), (:mirror, 4), (:mirror, 4),
+  (:next_door, 1), (:next_door, 1), (:next_door, 5), (:next_door, 2),
+  (:elevator, 1),
+]
+
+const destinations: [[LuckyNumber; 3]; 4] = [[44, 40, 28], [30, 46, 26], [38, 42, 32], [34, 36, 24]]
+const unreached: [LuckyNumber; 3] = [45, 47, 49]
+
+type Checkouts = Int where 0 <= it <= 3
+
+// Runs a scene just before Bo's Double, which will give each seat that many checkouts.
+fn play_until_double(counts: [Checkouts; 4], scene: fn([TestClient], Str)) {
+  hands = List.filled_by(4, seat => {
+    lucky = destinations[seat][..counts[seat]] + unreached[counts[seat]..]
+    top: List<Card> = [:neighbors, :mirror, :next_door, if seat == 0 { :elevator } else { :double }]
+    hand_with([lucky[0], lucky[1], lucky[2]], top)
+  })
+
+  play_with_hands(hands, () => {
+    players = names.map(name => joined(name.lower_ascii(), name))
+    code = start_game(players)
+    for i, (card, room) in opening {
+      players[i % 4].send(Server.turns.play(code, i + 1, card, room))
+    }
+
+    scene(players, code)
+  })
+}
+
+fn in_words(items: [Text]) -> Text {
+  match items {
+    [a] => a
+    [a, b] => "{a} and {b}"
+    [a, b, c] => "{a}, {b} and {c}"
+    else => panic("nothing here lists that many")
+  }
+}
+
+test "every hint, score and result reads properly" (counts: [Checkouts; 4]) {
+  set_time_limit(3m)
+  rooms = List.filled_by(4, seat => destinations[seat][..counts[seat]].map(room => "{room}"))
+  scores = ["0 of 2 checkouts", "1 of 2 checkouts", "2 of 2 checkouts", "3 checkouts"]
+  winners = [0, 1, 2, 3].filter(seat => counts[seat] >= 2)
+  rivals = winners.filter(seat => seat != 1).map(seat => names[seat])
+  headline = match (winners.has(1), rivals.size) {
+    (true, 0) => "You win!"
+    (true, _) => "You share the win with {in_words(rivals)}"
+    (false, 0) => "Cy's turn"
+    (false, 1) => "{rivals[0]} wins"
+    (false, _) => "{in_words(rivals)} share the win"
+  }
+
+  play_until_double(counts, (players, code) => {
+    tab = players[1].open_tab("/hotels/{code}")
+    hint = tab.texts(css("[data-card=double] .reaches")).join("")
+    expect hint == if rooms[1].is_empty() { "" } else { "Reaches {in_words(rooms[1])}" }
+
+    players[1].send(Server.turns.play(code, 14, :double, 8))
+    expect becomes_true(2s, () => not tab.is_visible("Your turn"))
+    expect tab.texts(css("h1")) == [headline]
+    expect tab.texts(css(".scores small")) == counts.map(count => Text(scores[count]))
+    expect tab.texts(css(".finale h2")) == winners.map(seat => {
+      "{["Ann", "You", "Cy", "Di"][seat]} checked out of {in_words(rooms[seat])}"
+    })
+
+    tab.visit("/")
+    expect tab.texts(css(".listing .badge")) == [headline]
+  })
+}
+
+test "three people share a win, even if one of them has three checkouts" {
+  play_until_double([1, 2, each(2, 3), 2], (players, code) => {
+    players[1].send(Server.turns.play(code, 14, :double, 8))
+    expect players[0].open_tab("/hotels/{code}").is_visible("Bo, Cy and Di share the win")
+    expect players[1].open_tab("/hotels/{code}").is_visible("You share the win with Cy and Di")
   })
 }
