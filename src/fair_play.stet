@@ -40,8 +40,8 @@ pub fn seats_nobody_removed(was: Hotel?, now: Hotel?) -> Bool {
   })
 }
 
-// Whether a change of seats keeps out just those who were, and the people that it removes. Any other
-// change can only let people back in.
+// Whether a change of seats keeps out just those who were, and the people that it removes. Any
+// other change can only let people back in.
 pub fn remembers_removals(was: Hotel?, now: Hotel?, user_id: Str) -> Bool {
   later = now else return true
   earlier = was else return later.removed.is_empty()

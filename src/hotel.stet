@@ -15,9 +15,9 @@ pub data Hotel {
   host_id: Text,
   pace: Pace,
   players: List<Player>,
-  game: Game? = none,     // It's none until the deal.
-  changed: Moment,        // When it was opened, or after the deal, when this turn began.
-  rematch: Text? = none,  // The code of the hotel that its players went on to.
+  game: Game? = none,        // It's none until the deal.
+  changed: Moment,           // When it was opened, or after the deal, when this turn began.
+  rematch: Text? = none,     // The code of the hotel that its players went on to.
   removed: List<Text> = [],  // The ids of the people whom the host is keeping out.
 } where players.size <= max_players
 

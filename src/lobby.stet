@@ -51,7 +51,9 @@ export mutation let_back_in(_user: User, edit db: State, edit tx: Tx, code: Text
     (old db).hotels.row(code) is some(was)
       and db.hotels.row(code) is some(hotel)
       and hotel.players == was.players
-      and every id: Text { hotel.removed.has(id) == (was.removed.has(id) and id != person_id) }
+      and every id: Text {
+        hotel.removed.has(id) == (was.removed.has(id) and id != person_id)
+      }
   }
 
   var hotel = access.as_host(db, tx.user_id, code)
