@@ -73,7 +73,7 @@ fn play_until_double(counts: [Checkouts; 4], scene: fn([TestClient], Str)) {
   })
 }
 
-fn in_words(items: [Text]) -> Text {
+pub fn in_words(items: [Text]) -> Text {
   match items {
     [a] => a
     [a, b] => "{a} and {b}"
@@ -82,8 +82,8 @@ fn in_words(items: [Text]) -> Text {
   }
 }
 
-test "every hint, score and result reads properly" (counts: [Checkouts; 4]) {
-  set_time_limit(3m)
+// Reads Bo's page before and after the Double.
+fn expect_to_read_properly(counts: [Checkouts; 4]) {
   rooms = List.filled_by(4, seat => destinations[seat][..counts[seat]].map(room => "{room}"))
   scores = ["0 of 2 checkouts", "1 of 2 checkouts", "2 of 2 checkouts", "3 checkouts"]
   winners = [0, 1, 2, 3].filter(seat => counts[seat] >= 2)
@@ -113,6 +113,13 @@ test "every hint, score and result reads properly" (counts: [Checkouts; 4]) {
     expect tab.texts(css(".listing .badge")) == [headline]
   })
 }
+
+test "every hint, score and result reads properly" (counts: [Checkouts; 4]) {
+  set_time_limit(3m)
+  expect_to_read_properly(counts)
+}
+
+test "one card gives everyone three checkouts" { expect_to_read_properly([3, 3, 3, 3]) }
 
 test "three people share a win, even if one of them has three checkouts" {
   play_until_double([1, 2, each(2, 3), 2], (players, code) => {

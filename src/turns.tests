@@ -4,6 +4,7 @@ import test_tabs { BrowserTab, css }
 import server/scenarios { TestClient, becomes_true, kill, start, wait }
 import ../share/guests { move_all, vacancies }
 import ./account { joined }
+import ./checkouts { in_words }
 import ./dealing { game_seen_by, start_game }
 import ./hotel_view { GameView }
 import ./lobby { gather }
@@ -208,7 +209,7 @@ test "a card says that it reaches a lucky room just when playing it checks one o
       player.send(plain_move(player, code))
       leavers = game_seen_by(player, code).checked_out[before.checked_out.size..].list()
       own = leavers.filter(guest => guest.seat == before.my_seat).map(guest => "{guest.room}")
-      expect promised.join("") == if own.is_empty() { "" } else { "Reaches {own.join(" and ")}" }
+      expect promised.join("") == if own.is_empty() { "" } else { "Reaches {in_words(own)}" }
     }
   })
 }

@@ -12,7 +12,7 @@ pub view Finale(hotel: HotelView, game: GameView) {
     <div>
       for seat in game.winners {
         rooms = game.checked_out.filter(guest => guest.seat == seat).map(guest => "{guest.room}")
-        <h2>"{wording.subject(hotel, seat)} checked out of {rooms.join(" and ")}"</h2>
+        <h2>"{wording.subject(hotel, seat)} checked out of {wording.listed(rooms)}"</h2>
       }
       if game.winners.is_empty() {
         <h2>

@@ -3,6 +3,7 @@ import icons { Icon }
 import ../../share/cards { Card }
 import ../../share/guests { Guest, move_all }
 import ../../share/house_rules { LuckyNumber }
+import ./wording
 
 pub view Hand(
   cards: List<Card>,
@@ -16,7 +17,7 @@ pub view Hand(
       reached = lucky_rooms_reached(own_guests, card, lucky)
       <CardFace card={card} aria-pressed={card == chosen} on.click={on.choose(card)}>
         if not reached.is_empty() {
-          <span class="reaches"><Icon name={icons.star}/>"Reaches {reached.join(" and ")}"</span>
+          <span class="reaches"><Icon name={icons.star}/>"Reaches {wording.listed(reached)}"</span>
         }
       </CardFace>
     }

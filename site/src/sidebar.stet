@@ -1,7 +1,7 @@
 // The scores and the logbook, which are beside the hotel.
 import icons { Icon }
 import ../../share/guests { Guest }
-import ../../share/house_rules { checkouts_to_win, LuckyNumber }
+import ../../share/house_rules { LuckyNumber }
 import ../../src/hotel_view { GameView, HotelView, PlayerView }
 import ../../src/logbook { Entry }
 import ./tokens { Token }
@@ -27,11 +27,7 @@ view Score(player: PlayerView, game: GameView) {
         if game.winners.has(player.seat) { <Icon name={icons.crown}/> }
       </strong>
       <small>
-        if game.resigned.has(player.seat) {
-          "Resigned"
-        } else {
-          "{@checked_out.size} of {checkouts_to_win} checkouts"
-        }
+        if game.resigned.has(player.seat) { "Resigned" } else { {wording.score(@checked_out.size)} }
       </small>
     </div>
     if @is_me {

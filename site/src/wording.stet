@@ -1,6 +1,6 @@
 // The sentences that tell a player how their game stands.
 import ../../share/guests { Guest }
-import ../../share/house_rules { Seat }
+import ../../share/house_rules { checkouts_to_win, Seat }
 import ../../src/hotel_view { GameView, HotelView }
 import ./tokens { animal }
 
@@ -18,6 +18,12 @@ pub fn checkout(hotel: HotelView, guest: Guest) -> Text {
   "{whose} {animal(guest.seat)} checked out of lucky room {guest.room}!"
 }
 
+// One card can take a player past the checkouts that they need.
+pub fn score(checkouts: Int) -> Text {
+  if checkouts > checkouts_to_win { return "{checkouts} checkouts" }
+  "{checkouts} of {checkouts_to_win} checkouts"
+}
+
 pub fn headline(hotel: HotelView, game: GameView) -> Text {
   if game.is_over {
     rivals = game.winners.filter(seat => seat != game.my_seat).map(seat => name_of(hotel, seat))
@@ -28,7 +34,7 @@ pub fn headline(hotel: HotelView, game: GameView) -> Text {
 }
 
 pub fn outcome(has_won: Bool, other_winners: [Text]) -> Text {
-  others = other_winners.join(" and ")
+  others = listed(other_winners)
   match (has_won, other_winners.size) {
     (true, 0) => "You win!"
     (true, _) => "You share the win with {others}"
@@ -40,3 +46,12 @@ pub fn outcome(has_won: Bool, other_winners: [Text]) -> Text {
 
 expect outcome(true, ["Bo"]) == "You share the win with Bo"
 expect outcome(false, ["Bo", "Cy"]) == "Bo and Cy share the win"
+
+// `locale.list` would put a comma before the "and".
+pub fn listed(items: [Text]) -> Text {
+  if items.size <= 2 { return items.join(" and ") }
+  last = items.size - 1
+  "{items[..last].join(", ")} and {items[last]}"
+}
+
+expect listed(["Bo", "Cy", "Di", "Ed", "Flo"]) == "Bo, Cy, Di, Ed and Flo"
