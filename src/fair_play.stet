@@ -45,15 +45,16 @@ pub fn seats_nobody_removed(was: Hotel?, now: Hotel?) -> Bool {
 pub fn remembers_removals(was: Hotel?, now: Hotel?, user_id: Str) -> Bool {
   later = now else return true
   earlier = was else return later.removed.is_empty()
-  if later.players == earlier.players { return later.removed.all(id => earlier.removed.has(id)) }
+  (were_out, are_out) = (Set.of(earlier.removed), Set.of(later.removed))
+  if later.players == earlier.players { return later.removed.all(id => were_out.has(id)) }
 
   unseated = earlier.players.filter(player => {
     not player.is_robot and player.id != user_id and not later.has_player(player.id)
   })
 
-  earlier.removed.all(id => later.removed.has(id))
-    and unseated.all(player => later.removed.has(player.id))
-    and later.removed.all(id => earlier.removed.has(id) or unseated.any(player => player.id == id))
+  earlier.removed.all(id => are_out.has(id))
+    and unseated.all(player => are_out.has(player.id))
+    and later.removed.all(id => were_out.has(id) or unseated.any(player => player.id == id))
 }
 
 pub fn moves_guests_in_turn(was: Hotel?, now: Hotel?, user_id: Str) -> Bool {
