@@ -2,6 +2,8 @@
 
 A number game for two to six players in an endless hotel. Each has three secret lucky numbers. On your turn you play a card that moves every guest, and then check a new guest into an empty room below ten. A guest who reaches their owner's lucky number checks out, and two checkouts win. Friends join by a link or a code, robots can fill empty seats, and a game can be played together or over several days. The page at /rules has the cards to try, and NOTES.md has the finer rules.
 
+Someone whom the host removes stays out of that hotel, unless the host lets them back in before the deal. That goes by their account, so a second account gets round it.
+
     stet run --watch    # serves it at http://127.0.0.1:8081, and needs Node 22.15 or later
     stet prove --thorough && stet test --thorough --scripts
 
@@ -23,9 +25,15 @@ Create an account with the code that `stet run` prints in place of mailing it, a
 
 **Every mutation and job, even one that's added later** (src/state.stet)
 - Only the host closes a hotel, adds or removes someone else, or deals. Anyone else can only take the last seat, as a person, or give up their own. A hotel is dealt once, and its game begins empty, with a hand for each player.
+- A person whom the host removes is kept out of that hotel, and nobody else is. Nobody who is kept out gets a seat there as a person, by any way in. A new hotel keeps nobody out.
+- Only the host keeps someone out or lets them back in, and only before the deal. Letting someone back in changes no seat.
 - A game changes only by a legal turn with a held card, a skip or a resignation, and its logbook gains just that entry.
 - No user can play another's turn or a robot's, or resign for someone else. Only a rival who is still playing can skip a turn, and only once its full time has run out.
 - A deck changes only by its owner's turn. Lucky numbers, logbook entries and finished games never change.
+
+**Removal** (src/lobby.stet, src/hotel_view.stet)
+- "Let back in" lets in just the person that it's asked to.
+- A hotel's screen is told whether its own user is kept out. It's sent the list of who is only if that user is the host, and only until the deal.
 
 **Secrets** (src/secrecy.stet)
 - Apart from the checks above, only three pieces of code can look inside a saved hand: a hotel's screen, a robot's choice and a turn. No index can, and only the robots' job can ask for a robot's choice.
@@ -53,9 +61,10 @@ Create an account with the code that `stet run` prints in place of mailing it, a
 
 ## What's only tested
 
-- That a valid deal, join, skip, resignation or rematch is accepted, and that robots play when they're due.
+- That a valid deal, join, removal, "Let back in", skip, resignation or rematch is accepted, and that robots play when they're due.
 - The shuffle, the draw for who goes first, rematches and the limit of 20 hotels.
 - That the host keeps a seat, and gives nobody two.
+- That Remove unseats the player that it's asked to, the words that refuse them, the names in the host's list, and that no other route tells anyone else who was removed.
 - The list of one's hotels, and which logbook entries are sent.
 - That over a whole game and its routes, a rival can't tell what a player was dealt, and that someone without a seat can't follow it.
 - That no request panics. Races, lost replies, crashes and restarts.
@@ -69,7 +78,7 @@ test/longest_game.py also plays 1,000 turns on the built server, and compares ea
 - src/game.stet has the rules of play, src/state.stet what's saved, src/fair_play.stet how a saved game may change, and src/access.stet who may do what.
 - site/src/ is the page, which starts in app.stet.
 
-The page uses Stet's look, icons, avatars, dialogs, toasts and tooltips. It leaves out extra/data_table, since the scores and the logbook are short lists whose order is fixed, and extra/zoomable, since the whole hotel fits a phone.
+The page uses Stet's look, icons, avatars, dialogs, toasts and tooltips. It leaves out extra/data_table, since the players, the scores and the logbook are short lists whose order is fixed, and extra/zoomable, since the whole hotel fits a phone.
 
 Staff can invite members and disable them. Admins also give roles, and can demote or disable each other.
 
