@@ -9,8 +9,8 @@ None.
 ### Who may see and do what
 
 - A **visitor** may read how to play, create an account and sign in.
-- **Anyone who is signed in** may open a hotel, and is then its host. With a hotel's code they may see its name and who is in it, and take a seat until the deal, unless its host has removed them. They can't watch its game.
-- A **player** sees every guest, every turn and every checkout in their hotel, and their own lucky numbers and cards. They may play on their own turn, skip a rival whose time has run out, and leave.
+- **Anyone who is signed in** may open a hotel, and is then its host. With a hotel's code they may see its name and who is in it, and take a seat until the deal, unless its host has removed them. They can't watch its game, and are sent no notebook.
+- A **player** sees every guest, every turn, every checkout and every notebook in their hotel, and their own lucky numbers and cards. They may play on their own turn, skip a rival whose time has run out, and leave.
 - The **host** is a player who may also add robots, remove players and let them back in before the deal, and deal. Until the deal they see whom they've removed, and nobody else is sent that list. Otherwise they see no more than any other player.
 - **Staff and admins** look after accounts. They see no more of a hotel than anyone else.
 - The **robots' job** has no account. It isn't to be given more power so that the saved rules can recognize it.
@@ -34,6 +34,11 @@ None.
 10. Players resign only for themselves, and for good. Only a rival who is still playing can skip a turn, once its time has run out.
 11. A deck changes only by its owner's turn.
 
+### Notebooks and risks
+
+- A notebook never misleads. A player's unused lucky number is always possible for them, so a card that's marked "Safe" never checks out a rival's guest.
+- Notebooks and risks come only from what every player has seen happen. They're the same whatever anyone's unused numbers are.
+
 ## Other rules
 
 - Lucky numbers are from 21 to 50. Two players may be dealt the same one.
@@ -46,9 +51,14 @@ None.
 - A turn lasts two minutes or a day, as the host chose, by the server's clock, which runs through an outage. A late player can still play until a rival skips them. No mail says whose turn it is, but the tab's title does. A hidden tab checks every ten seconds, if its browser lets it.
 - A player who resigns can still watch. Their guests go on moving.
 - A game ends with no winner after 1,000 turns, or if only one player is left, or only robots. The last player left doesn't win.
-- A robot plays after three seconds, and knows only what a person in its seat would. It plays its best move, though that may hint at its numbers.
+- In a player's notebook, each room from 21 to 50 is **used** if they checked out of it, **ruled out** if it isn't used and a card left one of their guests there before any resignation of theirs, and otherwise **possible**. It covers the whole game. If that leaves only their real numbers, it's fair deduction.
+- Every player sees the same notebooks, their own included, also after resigning or once the game is over. Choosing a player in the scores marks theirs on the hotel, and choosing them again clears it. During a preview, the marks are still those of the game as it stands.
+- A card's risk is the chance that playing it now checks out at least one rival, and the chance that at least one wins, even in a shared win. It counts only rivals who haven't resigned. Every set of a rival's possible rooms is as likely to be their unused numbers, whatever anyone else has.
+- A chance is rounded to the nearest whole percent, with halves up, but only a certainty reads 100%. A chance of zero is left out, and a card with neither reads "Safe". A risky card is played like any other.
+- A preview is labeled with its card, and marks each rival's guest who would land on a room that's possible for that rival. A guest who goes above room 50, or comes back, has no trail. The tag of one who goes up says where from.
+- A robot plays after three seconds, and knows only what a person in its seat would. It picks the card that checks out most of its own guests, then the least chance that a rival wins, then the least that one checks out, both unrounded, and then the card that leaves its guests best placed. That may hint at its numbers.
 - Before the deal, the host can close the hotel but can't leave it.
-- Removal goes by the account, whatever its name becomes, and covers that one hotel. The person reads "The host removed you from this hotel." in place of "Take a seat", even once it's full or dealt. An attempt is refused in the same words, and changes nothing.
+- Removal goes by the account, whatever its name becomes, and covers that one hotel. The person reads "The host removed you from this hotel." in place of "Take a seat", even once it's full or dealt, and doesn't read "You're invited to". An attempt is refused in the same words, and changes nothing.
 - "Let back in" seats nobody. The person may then take a seat as anyone may.
 - Someone who gives up their own seat can come back, even if the host's Remove arrives just after they left. A robot that was removed can be added again. Neither is listed as removed.
 - Whoever first asks for a rematch hosts it, with the same name, pace and robots. The others choose whether to join. Once it's dealt or closed, the next to ask hosts another, even if they were removed from it. Until then, someone who was removed from it is refused, and no hotel is opened.
