@@ -2,6 +2,7 @@
 
 pub const min_players = 2
 pub const max_players = 6
+pub const numbers_dealt = 3
 pub const checkouts_to_win = 2
 
 // This stops a game that nobody is trying to win from filling the server.

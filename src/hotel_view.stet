@@ -3,11 +3,13 @@ import server/backend { User }
 import ../share/cards { Card }
 import ../share/guests { Guest }
 import ../share/house_rules { LuckyNumber, Pace, Seat }
+import ../share/notebook { Notebook }
 import ./access
 import ./account
 import ./hand { Hand }
 import ./hotel { Hotel, Player }
 import ./logbook { Entry }
+import ./notebooks
 import ./rematch
 import ./state { State }
 import ./turn_spec { hand_of }
@@ -26,6 +28,7 @@ pub data GameView {
   is_over: Bool,
   winners: List<Seat>,
   logbook: List<Entry>,
+  notebooks: List<Notebook>,
   rematch_host: Text?,
   my_seat: Seat,
   my_lucky: List<LuckyNumber>,
@@ -115,6 +118,7 @@ fn game_of(db: State, user_id: Str, code: Str, hotel: Hotel) -> GameView? {
     is_over: game.is_over(),
     winners: game.winners(),
     logbook: logbook.newest(db, code),
+    notebooks: notebooks.of_game(game, logbook.whole(db, code)),
     rematch_host: rematch.waiting_host(db, hotel),
     my_seat: try hotel.seat_of(user_id),
     my_lucky: hand.lucky.list(),

@@ -26,3 +26,5 @@ pub fn add(edit db: State, code: Str, seat: Seat, event: Event) {
 pub fn newest(db: State, code: Str) -> List<Entry> {
   db.logbook.all().under(code).reversed().limit(entries_shown).values()
 }
+
+pub fn whole(db: State, code: Str) -> List<Entry> { db.logbook.all().under(code).values() }

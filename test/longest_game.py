@@ -1,7 +1,8 @@
 #!/usr/bin/env python3
 """Plays all 1,000 turns of a game on the built server, by having two players dodge every checkout.
 
-After each turn, every guest has to be where Python's own integers put them.
+After each turn, every guest has to be where Python's own integers put them, and each notebook has
+to rule out just the rooms that its player's guests have been in.
 """
 import http.client, itertools, json, os, re, subprocess, time, uuid
 
@@ -78,10 +79,13 @@ def play_to_the_end(players):
     code = players[0].call("hotels/open", name="The Long Stay", pace="brisk")
     players[1].call("lobby/join", code=code)
     players[0].call("dealing/deal", code=code)
-    guests, played = {}, [[], []]
+    guests, played, visited = {}, [[], []], set()
     for turn in itertools.count(1):
         views = [player.call("hotel_view/get", code=code)["game"] for player in players]
         assert [(int(it["room"]), it["seat"]) for it in views[0]["guests"]] == list(guests.items())
+        visited |= {(owner, n) for n, owner in guests.items() if n <= 50}
+        possible = [[n for n in range(21, 51) if (it, n) not in visited] for it in (0, 1)]
+        assert all([it["possible"] for it in view["notebooks"]] == possible for view in views)
         if views[0]["is_over"]:
             assert turn == 1001 and views[0]["winners"] == []
             return guests

@@ -1,0 +1,131 @@
+import server/scenarios { kill, start }
+import ../share/house_rules { CheckInRoom }
+import ../share/notebook { Mark }
+import ./absence
+import ./account { joined }
+import ./dealing { game_seen_by }
+import ./game { Move }
+import ./hotel_view
+import ./sample_games {
+  duel_hands, duel_opening, duel_sequel, Party, play_after, trio_hands, trio_opening,
+}
+
+fn marked(notebook: Notebook, mark: Mark) -> List<Int> {
+  List.filled_by(70, room => room).filter(room => notebook.mark(room) == mark)
+}
+
+// Every player has to be sent this notebook for that seat.
+fn expect_notebook(party: Party, seat: Seat, used: [Int], ruled_out: [Int], possible: Int) {
+  for player in party.players {
+    notebook = copy game_seen_by(player, party.code).notebooks[seat]
+    expect marked(notebook, :used) == used and marked(notebook, :ruled_out) == ruled_out
+    expect notebook.seat == seat and notebook.possible.size == possible
+  }
+}
+
+test "a notebook covers the whole game, and is sent only to its players" with scenarios {
+  play_after(duel_hands(), [], party => {
+    for seat in 0..2 {
+      expect_notebook(party, seat, used: [], ruled_out: [], possible: 30)
+    }
+
+    party.play(duel_opening)
+    expect_notebook(party, 0, used: [], ruled_out: [26], possible: 29)
+    expect_notebook(party, 1, used: [], ruled_out: [22, 28], possible: 28)
+    party.play(duel_sequel)
+    expect_notebook(party, 1, used: [27], ruled_out: [21, 22, 28, 30], possible: 25)
+
+    before = game_seen_by(party.players[0], party.code)
+    party.skip(46)
+    kill()
+    start([])
+    after = game_seen_by(party.players[0], party.code)
+    expect after.logbook.all(entry => entry.event is :skipped)
+    expect after.notebooks == before.notebooks
+    expect joined("mal").send(Server.hotel_view.get(party.code)).game is none
+  })
+}
+
+test "only a player's own guests rule a room out, and only until they resign" with scenarios {
+  play_after(trio_hands(), trio_opening, party => {
+    expect_notebook(party, 0, used: [], ruled_out: [27], possible: 29)
+    expect_notebook(party, 1, used: [], ruled_out: [21, 31], possible: 28)
+    expect_notebook(party, 2, used: [], ruled_out: [], possible: 30)
+
+    party.players[2].send(Server.absence.resign(party.code))
+    party.play([(:odd_rooms, 2)])
+    guests = game_seen_by(party.players[0], party.code).guests
+    expect guests.any(guest => guest.seat == 2 and guest.is_in(33))
+    expect_notebook(party, 1, used: [], ruled_out: [21, 25, 31], possible: 27)
+    expect_notebook(party, 2, used: [], ruled_out: [], possible: 30)
+
+    // What was ruled out before a resignation stays so, and this one ends the game.
+    party.players[1].send(Server.absence.resign(party.code))
+    expect_notebook(party, 1, used: [], ruled_out: [21, 25, 31], possible: 27)
+  })
+}
+
+// ## Without a server
+
+// A game with its logbook.
+pub data Recorded { game: Game, entries: List<Entry> = [] }
+
+pub fn Recorded.play(edit self, move: Move, lucky: [List<LuckyNumber>]) {
+  seat = @game.current
+  leavers = @game.play(move, lucky)
+  @entries.push(Entry {
+    number: @entries.size + 1,
+    seat,
+    event: :played(move.card, move.room, leavers),
+  })
+}
+
+pub fn Recorded.resign(edit self, seat: Seat) {
+  @game.resign(seat)
+  @entries.push(Entry { number: @entries.size + 1, seat, event: :resigned })
+}
+
+pub fn Recorded.notebooks(self) -> List<Notebook> { of_game(@game, @entries) }
+
+test "a guest who comes back down from room 60 rules out room 50" {
+  var recorded = Recorded { game: Game(2, first: 0) }
+  for card in [Card.mirror, :elevator, :double, :double, :staircase] {
+    recorded.play(Move { card, room: 5 }, [])
+  }
+
+  expect marked(recorded.notebooks()[0], :ruled_out) == [30, 50]
+}
+
+// `choice` picks an empty room, or for a few values, a player who resigns first.
+data Step { card: Card, choice: u8 }
+
+// The model looks at the real game after each turn, and never at the logbook.
+test "notebooks match a plain model" (steps: [Step; 40], dealt: [LuckyNumber; 12]) {
+  lucky = List.filled_by(4, seat => {
+    Set.of(dealt[3 * seat..3 * seat + 3] + [48, 49, 50]).keys()[..3].list()
+  })
+
+  var recorded = Recorded { game: Game(4, first: 0) }, seen = List<Guest>()
+  for Step { card, choice } in steps {
+    playing = recorded.game.still_playing()
+    if choice % 23 == 7 { recorded.resign(playing[Int(choice) % playing.size]) }
+    if recorded.game.is_over() { return }
+
+    empty: List<CheckInRoom> = guests.vacancies(guests.move_all(recorded.game.guests, card))
+    recorded.play(Move { card, room: empty.get(Int(choice) % max(empty.size, 1)) }, lucky)
+    game = copy recorded.game
+    seen += game.guests.filter(guest => not game.resigned.has(guest.seat))
+    for seat, notebook in recorded.notebooks() {
+      for room in 21..=50 {
+        is_used = game.checked_out.any(guest => guest.seat == seat and guest.is_in(room))
+        was_seen = seen.any(guest => guest.seat == seat and guest.is_in(room))
+        mark: Mark = if is_used { :used } else if was_seen { :ruled_out } else { :possible }
+        expect notebook.mark(room) == mark
+      }
+
+      expect lucky[seat].all(number => notebook.mark(number) != :ruled_out)
+    }
+
+    if game.is_over() { return }
+  }
+}

@@ -1,0 +1,70 @@
+// Two short games, whose notebooks and risks were worked out by hand.
+import server/scenarios { TestClient, wait }
+import ../share/cards { Card }
+import ../share/house_rules { CheckInRoom, LuckyNumber }
+import ./absence
+import ./account { joined }
+import ./dealing { game_seen_by, start_game }
+import ./hand { Hand }
+import ./stacked_deal { hand_with, play_with_hands }
+import ./turns
+
+pub type Turns = List<(Card, CheckInRoom)>
+
+// Ann plays Bo. After the opening she holds Odd rooms, Staircase and Carousel.
+pub fn duel_hands(bos_numbers: [LuckyNumber; 3] = [27, 36, 49]) -> List<Hand> {
+  anns_deck: List<Card> =
+    [:next_door, :double, :three_along, :odd_rooms, :staircase, :carousel, :mirror]
+  [
+    hand_with([31, 37, 44], anns_deck),
+    hand_with(bos_numbers, [:neighbors, :next_door, :elevator, :mirror]),
+  ]
+}
+
+pub const duel_opening: Turns = [
+  (:next_door, 5), (:neighbors, 7), (:double, 1), (:next_door, 9), (:three_along, 2), (:elevator, 3),
+]
+
+// Ann's Carousel checks Bo out of 27.
+pub const duel_sequel: Turns = [(:carousel, 4), (:mirror, 1)]
+
+// Ann plays Bo and Cy. After the opening she holds Odd rooms, Elevator and Staircase.
+pub fn trio_hands() -> List<Hand> {
+  [
+    hand_with([31, 37, 44], [:next_door, :double, :odd_rooms, :elevator, :staircase]),
+    hand_with([27, 36, 49], [:next_door, :three_along]),
+    hand_with([22, 40, 50], [:next_door, :elevator]),
+  ]
+}
+
+pub const trio_opening: Turns = [
+  (:next_door, 5), (:next_door, 8), (:next_door, 2), (:double, 1), (:three_along, 3), (:elevator, 4),
+]
+
+pub data Party { code: Text, players: List<TestClient> }
+
+// Deals these hands to Ann, Bo and so on, and runs a scene after these turns.
+pub fn play_after(hands: [Hand], turns: Turns, scene: fn(Party)) {
+  play_with_hands(hands, () => {
+    names = ["Ann", "Bo", "Cy", "Di", "Ed", "Flo"][..hands.size]
+    players = names.map(name => joined(name.lower_ascii(), name))
+    party = Party { code: start_game(players), players }
+    party.play(turns)
+    scene(party)
+  })
+}
+
+pub fn Party.play(self, turns: Turns) {
+  for (card, room) in turns {
+    game = game_seen_by(@players[0], @code)
+    @players[game.current].send(Server.turns.play(@code, game.turn, card, room))
+  }
+}
+
+pub fn Party.skip(self, count: Int) {
+  for _ in 0..count {
+    wait(2m)
+    game = game_seen_by(@players[0], @code)
+    @players[(game.current + 1) % @players.size].send(Server.absence.skip(@code, game.turn))
+  }
+}
