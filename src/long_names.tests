@@ -60,6 +60,8 @@ test "every screen that shows a name fits a phone, with the longest names that a
     ann.send(Server.turns.play(code, 3, :elevator, 9))
     bo.send(Server.turns.play(code, 4, :double, 9))
     expect_to_fit(game, "{name}'s bird checked out")
+    game.click(css("li.seat-1 .notebook"))
+    expect_to_fit(game, "29 rooms possible for {name}")
 
     ann.send(Server.turns.play(code, 5, :three_along, 1))
     wait(2m)

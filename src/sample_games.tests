@@ -1,4 +1,5 @@
 // Two short games, whose notebooks and risks were worked out by hand.
+import test_tabs { BrowserTab }
 import server/scenarios { TestClient, wait }
 import ../share/cards { Card }
 import ../share/house_rules { CheckInRoom, LuckyNumber }
@@ -13,8 +14,9 @@ pub type Turns = List<(Card, CheckInRoom)>
 
 // Ann plays Bo. After the opening she holds Odd rooms, Staircase and Carousel.
 pub fn duel_hands(bos_numbers: [LuckyNumber; 3] = [27, 36, 49]) -> List<Hand> {
-  anns_deck: List<Card> =
-    [:next_door, :double, :three_along, :odd_rooms, :staircase, :carousel, :mirror]
+  anns_deck: List<Card> = [
+    :next_door, :double, :three_along, :odd_rooms, :staircase, :carousel, :mirror,
+  ]
   [
     hand_with([31, 37, 44], anns_deck),
     hand_with(bos_numbers, [:neighbors, :next_door, :elevator, :mirror]),
@@ -22,7 +24,8 @@ pub fn duel_hands(bos_numbers: [LuckyNumber; 3] = [27, 36, 49]) -> List<Hand> {
 }
 
 pub const duel_opening: Turns = [
-  (:next_door, 5), (:neighbors, 7), (:double, 1), (:next_door, 9), (:three_along, 2), (:elevator, 3),
+  (:next_door, 5), (:neighbors, 7), (:double, 1), (:next_door, 9), (:three_along, 2),
+  (:elevator, 3),
 ]
 
 // Ann's Carousel checks Bo out of 27.
@@ -38,7 +41,8 @@ pub fn trio_hands() -> List<Hand> {
 }
 
 pub const trio_opening: Turns = [
-  (:next_door, 5), (:next_door, 8), (:next_door, 2), (:double, 1), (:three_along, 3), (:elevator, 4),
+  (:next_door, 5), (:next_door, 8), (:next_door, 2), (:double, 1), (:three_along, 3),
+  (:elevator, 4),
 ]
 
 pub data Party { code: Text, players: List<TestClient> }
@@ -68,3 +72,5 @@ pub fn Party.skip(self, count: Int) {
     @players[(game.current + 1) % @players.size].send(Server.absence.skip(@code, game.turn))
   }
 }
+
+pub fn Party.tab(self, seat: Int) -> BrowserTab { @players[seat].open_tab("/hotels/{@code}") }

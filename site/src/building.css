@@ -4,6 +4,9 @@
   --glass: #1b1533;
   --pier: max(1.5px, 2cqw - 6px);
   --token-size: clamp(1.65rem, 4cqw, 2rem);
+  --stamp-size: clamp(.8rem, 2.2cqw, 1.1rem);
+  position: relative;
+  isolation: isolate;
   container-type: inline-size;
   direction: ltr;
   font-variant-numeric: tabular-nums;
@@ -65,6 +68,7 @@
   grid-auto-rows: clamp(3.3rem, 8cqw, 3.9rem);
 }
 .window {
+  position: relative;
   display: grid;
   align-content: start;
   justify-items: center;
@@ -83,7 +87,17 @@
 }
 .window.occupied { background: #45385f; color: white }
 .window.lucky { background: var(--brass); color: var(--ink); box-shadow: 0 0 1.1rem #e8b954aa }
-.window.lucky :global(svg) { width: 1.25rem; height: 1.25rem; fill: currentColor }
+.star { width: 1.25rem; height: 1.25rem; fill: currentColor }
+
+.door-number { padding-inline: 1px; border-radius: .3rem; background-color: inherit }
+
+/* A notebook's marks are at a window's edge, where a guest or a star can't hide them. */
+.window[data-mark=possible] { outline: 2px solid var(--seat); outline-offset: -1px }
+.window.lucky[data-mark=possible] { box-shadow: inset 0 0 0 2px var(--ink), 0 0 1.1rem #e8b954aa }
+.window[data-mark=ruled_out] {
+  background-image: repeating-linear-gradient(135deg, #8d86a866 0 2px, transparent 0 6px);
+}
+.corner { position: absolute; right: -1px; bottom: -2px; z-index: 3; box-shadow: 0 0 0 1px var(--ink) }
 
 .figure {
   position: absolute;

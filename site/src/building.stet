@@ -5,6 +5,7 @@ import ../../share/cards { Card }
 import ../../share/guests { Guest }
 import ../../share/house_rules { CheckInRoom, highest_lucky, LuckyNumber, Seat }
 import ../../share/rooms { per_floor, Room }
+import ./notebook_view { NotebookSign, OpenNotebook, Stamp }
 import ./tokens { animal, Token }
 
 const floors = highest_lucky / per_floor
@@ -26,12 +27,14 @@ pub view Building(
   guests: List<Guest>,
   checked_out: List<Guest> = [],
   lucky: List<LuckyNumber> = [],
+  open: OpenNotebook? = none,
   children: view(),
+  ...div,
 ) {
   // A guest keeps their place in this list as they move or check out, so that they slide there.
   live everyone = (guests + checked_out).sorted_by(guest => guest.arrived)
 
-  <div class="building" role="group" aria-label="The hotel">
+  <div class="building" role="group" aria-label="The hotel" ...>
     <Upstairs guests={guests.filter(is_upstairs)}/>
     <div class="facade">
       <div class="windows">
@@ -42,6 +45,7 @@ pub view Building(
               number={number}
               owner={guests.first_where(guest => guest.is_in(number))?.seat}
               is_lucky={lucky.any(it => it == number)}
+              open={open}
             />
           }
         }
@@ -52,21 +56,26 @@ pub view Building(
       </div>
     </div>
     <div class="awning"></div>
+    <NotebookSign open={open}/>
   </div>
 }
 
-view RoomWindow(number: Int, owner: Seat?, is_lucky: Bool) {
+view RoomWindow(number: Int, owner: Seat?, is_lucky: Bool, open: OpenNotebook?) {
   live occupant = if owner is some(seat) { "a {animal(seat)}" } else { "empty" }
+  live mark = open?.notebook.mark(number)
+  live note = if open?.describe(number) is some(words) { ", {words}" } else { "" }
 
   <div
-    class="window"
+    class="window seat-{open?.notebook.seat else 0}"
     class.occupied={owner is not none}
     class.lucky={is_lucky}
+    data-mark={@mark?.name}
     role="img"
-    aria-label="{if is_lucky { "Lucky room" } else { "Room" }} {number}: {@occupant}"
+    aria-label="{if is_lucky { "Lucky room" } else { "Room" }} {number}: {@occupant}{@note}"
   >
-    "{number}"
-    if is_lucky { <Icon name={icons.star}/> }
+    <span class="door-number">"{number}"</span>
+    if is_lucky { <Icon name={icons.star} class="star"/> }
+    if @mark is some(mark) and mark != :possible { <Stamp mark={mark} class="corner"/> }
   </div>
 }
 

@@ -2,12 +2,14 @@
 import widgets/dialog
 import widgets/toasts
 import ../../share/guests { move_all, unused, vacancies }
+import ../../share/house_rules { Seat }
 import ../../src/absence
 import ../../src/hotel_view { GameView, HotelView }
 import ./building { Building, Trails, Vacancy }
 import ./finale { Finale }
 import ./front_desk { FrontDesk, Plan }
 import ./hand_view { Hand }
+import ./notebook_view { OpenNotebook }
 import ./sidebar { Logbook, Scores }
 import ./turn_clock { TurnClock }
 import ./wording
@@ -15,6 +17,17 @@ import ./wording
 pub view GameTable(hotel: HotelView, game: GameView) {
   live headline = wording.headline(hotel, game)
   var announced = game.checked_out.size
+  var notebook_seat: Seat? = none
+  live open = @notebook_seat.map(seat => {
+    OpenNotebook { name: wording.name_of(hotel, seat), notebook: game.notebooks[seat] }
+  })
+
+  fn toggle_notebook(seat: Seat) {
+    @notebook_seat = if seat == @notebook_seat { none } else { seat }
+
+    // On a phone the scores are a long way below the hotel.
+    if @notebook_seat is not none { Window.scroll_into_view("hotel") }
+  }
 
   task announce_checkouts {
     restart on game.checked_out.size
@@ -50,11 +63,11 @@ pub view GameTable(hotel: HotelView, game: GameView) {
           "{wording.subject(hotel, entry.seat)} played {card.title}. {card.rule}"
         </p>
       }
-      <Board hotel={hotel} game={game}/>
+      <Board hotel={hotel} game={game} open={@open}/>
       if game.is_over { <Finale hotel={hotel} game={game}/> }
     </div>
     <aside class="stack">
-      <Scores hotel={hotel} game={game}/>
+      <Scores hotel={hotel} game={game} chosen={@notebook_seat} on.choose={toggle_notebook(value)}/>
       <Logbook hotel={hotel} entries={game.logbook}/>
     </aside>
   </main>
@@ -75,7 +88,7 @@ fn resign(code: Text) {
 }
 
 // While a card is chosen, the hotel is drawn as that card would leave it.
-view Board(hotel: HotelView, game: GameView) {
+view Board(hotel: HotelView, game: GameView, open: OpenNotebook?) {
   var last_plan = Plan { turn: game.turn }
   live plan = if @last_plan.turn == game.turn and is_taking_part(game) {
     @last_plan
@@ -88,7 +101,7 @@ view Board(hotel: HotelView, game: GameView) {
   live lucky = unused(game.my_lucky, game.my_seat, game.checked_out)
   live is_my_turn = game.current == game.my_seat
 
-  <Building guests={@guests} checked_out={game.checked_out} lucky={@lucky}>
+  <Building id="hotel" guests={@guests} checked_out={game.checked_out} lucky={@lucky} open={open}>
     if @plan.card is some(card) {
       <Trails guests={game.guests} card={card}/>
       for room in @empty_rooms if @is_my_turn {

@@ -1,8 +1,15 @@
 .scores { margin: 0; padding: .4rem }
-.scores li { display: flex; align-items: center; gap: .2rem; margin: 0; padding: .45rem; border-radius: var(--radius) }
+.scores li { position: relative; display: flex; align-items: center; gap: .2rem; margin: 0; padding: .45rem; border-radius: var(--radius) }
 .scores li.current { background: var(--muted); box-shadow: inset 0 0 0 1px var(--seat) }
 .who { flex: 1; display: grid; min-width: 0; margin-inline: .4rem; line-height: 1.25; overflow-wrap: anywhere }
 .who :global(svg) { margin-inline-start: .3rem; color: var(--brass) }
+
+/* The button's ::after covers its row, so that a press anywhere on a player chooses them. */
+.notebook { position: static; flex: none; display: grid; width: auto; min-height: 0; padding: .35rem; color: var(--muted-foreground) }
+.notebook::after { content: ""; position: absolute; inset: 0; z-index: 1; border-radius: var(--radius) }
+.notebook:hover::after { background: #fff1 }
+.notebook[aria-pressed=true] { border-radius: .4rem; background: var(--seat); color: var(--ink) }
+.notebook[aria-pressed=true]::after { box-shadow: inset 0 0 0 3px var(--seat) }
 
 .key {
   flex: none;

@@ -1,19 +1,27 @@
 // The scores and the logbook, which are beside the hotel.
 import icons { Icon }
 import ../../share/guests { Guest }
-import ../../share/house_rules { LuckyNumber }
+import ../../share/house_rules { LuckyNumber, Seat }
 import ../../src/hotel_view { GameView, HotelView, PlayerView }
 import ../../src/logbook { Entry }
 import ./tokens { Token }
 import ./wording
 
-pub view Scores(hotel: HotelView, game: GameView) {
+// `chosen` is the seat whose notebook is open.
+pub view Scores(hotel: HotelView, game: GameView, chosen: Seat?, on.choose: Seat) {
   <ul class="card scores" aria-label="Players">
-    for player in hotel.players { <Score player={player} game={game}/> }
+    for player in hotel.players {
+      <Score
+        player={player}
+        game={game}
+        is_chosen={player.seat == chosen}
+        on.choose={on.choose(player.seat)}
+      />
+    }
   </ul>
 }
 
-view Score(player: PlayerView, game: GameView) {
+view Score(player: PlayerView, game: GameView, is_chosen: Bool, on.choose) {
   live checked_out = game.checked_out.filter(guest => guest.seat == player.seat)
   live is_me = player.seat == game.my_seat
 
@@ -30,6 +38,14 @@ view Score(player: PlayerView, game: GameView) {
         if game.resigned.has(player.seat) { "Resigned" } else { {wording.score(@checked_out.size)} }
       </small>
     </div>
+    <button
+      class="plain notebook"
+      aria-label="{player.name}'s notebook"
+      aria-pressed={is_chosen}
+      on.click={on.choose()}
+    >
+      <Icon name={icons.notebook_pen}/>
+    </button>
     if @is_me {
       <OwnKeys lucky={game.my_lucky} checked_out={@checked_out}/>
     } else {
