@@ -97,7 +97,10 @@
 .window[data-mark=ruled_out] {
   background-image: repeating-linear-gradient(135deg, #8d86a866 0 2px, transparent 0 6px);
 }
-.corner { position: absolute; right: -1px; bottom: -2px; z-index: 3; box-shadow: 0 0 0 1px var(--ink) }
+.corner { position: absolute; right: -1px; bottom: -2px; z-index: 3 }
+
+.window.at-risk:not(.lucky) { background-color: #c9223f }
+.alarm { right: auto; left: -2px; width: calc(1.35 * var(--stamp-size)); height: auto; color: var(--ink); fill: #ffe14d }
 
 .figure {
   position: absolute;

@@ -22,12 +22,13 @@ fn spot_of(room: Room) -> Spot {
 
 fn is_upstairs(guest: Guest) -> Bool { guest.room.compare(rooms.numbered(highest_lucky)) > 0 }
 
-// The children are drawn over the windows.
+// The children are drawn over the windows. `at_risk` has the rivals' guests who may check out.
 pub view Building(
   guests: List<Guest>,
   checked_out: List<Guest> = [],
   lucky: List<LuckyNumber> = [],
   open: OpenNotebook? = none,
+  at_risk: List<Guest> = [],
   children: view(),
   ...div,
 ) {
@@ -45,6 +46,7 @@ pub view Building(
               number={number}
               owner={guests.first_where(guest => guest.is_in(number))?.seat}
               is_lucky={lucky.any(it => it == number)}
+              is_at_risk={at_risk.any(guest => guest.is_in(number))}
               open={open}
             />
           }
@@ -60,8 +62,13 @@ pub view Building(
   </div>
 }
 
-view RoomWindow(number: Int, owner: Seat?, is_lucky: Bool, open: OpenNotebook?) {
-  live occupant = if owner is some(seat) { "a {animal(seat)}" } else { "empty" }
+view RoomWindow(number: Int, owner: Seat?, is_lucky: Bool, is_at_risk: Bool, open: OpenNotebook?) {
+  live occupant = match owner {
+    some(seat) if is_at_risk => "a {animal(seat)} who may check out"
+    some(seat) => "a {animal(seat)}"
+    none => "empty"
+  }
+
   live mark = open?.notebook.mark(number)
   live note = if open?.describe(number) is some(words) { ", {words}" } else { "" }
 
@@ -69,12 +76,14 @@ view RoomWindow(number: Int, owner: Seat?, is_lucky: Bool, open: OpenNotebook?) 
     class="window seat-{open?.notebook.seat else 0}"
     class.occupied={owner is not none}
     class.lucky={is_lucky}
+    class.at-risk={is_at_risk}
     data-mark={@mark?.name}
     role="img"
     aria-label="{if is_lucky { "Lucky room" } else { "Room" }} {number}: {@occupant}{@note}"
   >
     <span class="door-number">"{number}"</span>
     if is_lucky { <Icon name={icons.star} class="star"/> }
+    if is_at_risk { <Icon name={icons.triangle_alert} class="corner alarm"/> }
     if @mark is some(mark) and mark != :possible { <Stamp mark={mark} class="corner"/> }
   </div>
 }

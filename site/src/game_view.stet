@@ -3,6 +3,7 @@ import widgets/dialog
 import widgets/toasts
 import ../../share/guests { move_all, unused, vacancies }
 import ../../share/house_rules { Seat }
+import ../../share/risks
 import ../../src/absence
 import ../../src/hotel_view { GameView, HotelView }
 import ./building { Building, Trails, Vacancy }
@@ -99,9 +100,20 @@ view Board(hotel: HotelView, game: GameView, open: OpenNotebook?) {
   live guests = if @plan.card is some(card) { move_all(game.guests, card) } else { game.guests }
   live empty_rooms = vacancies(@guests)
   live lucky = unused(game.my_lucky, game.my_seat, game.checked_out)
+  live rivals = risks.rivals_of(game.my_seat, game.notebooks, game.resigned)
+
+  // There are none outside a preview, since a guest's own room is ruled out for their player.
+  live at_risk = @guests.filter(guest => risks.may_check_out(guest, @rivals))
   live is_my_turn = game.current == game.my_seat
 
-  <Building id="hotel" guests={@guests} checked_out={game.checked_out} lucky={@lucky} open={open}>
+  <Building
+    id="hotel"
+    guests={@guests}
+    checked_out={game.checked_out}
+    lucky={@lucky}
+    open={open}
+    at_risk={@at_risk}
+  >
     if @plan.card is some(card) {
       <Trails guests={game.guests} card={card}/>
       for room in @empty_rooms if @is_my_turn {
@@ -119,8 +131,10 @@ view Board(hotel: HotelView, game: GameView, open: OpenNotebook?) {
       <Hand
         cards={game.my_cards}
         chosen={@plan.card}
-        own_guests={game.guests.filter(guest => guest.seat == game.my_seat)}
+        seat={game.my_seat}
+        guests={game.guests}
         lucky={@lucky}
+        rivals={@rivals}
         on.choose={@last_plan = Plan {
           turn: game.turn,
           card: if value == @plan.card { none } else { value },
