@@ -4,6 +4,8 @@ import server/jobs
 import ./access
 import ./game { Game, Move }
 import ./hotel { Player }
+import ./logbook
+import ./notebooks
 import ./state { database, State }
 import ./strategy
 import ./turns
@@ -23,7 +25,8 @@ fn take_turn(edit db: State, edit tx: Tx, code: Str) {
 pub fn choose_move(db: State, code: Str) -> Move {
   (robot, game) = due_to_play(db, code)
   hand = access.own_hand(db, robot.id, code) else panic("every player is dealt a hand")
-  strategy.choose(game, hand.cards(), hand.lucky) else panic("a hand has cards")
+  known = notebooks.of_game(game, logbook.whole(db, code))
+  strategy.choose(game, hand.cards(), hand.lucky, known) else panic("a hand has cards")
 }
 
 fn due_to_play(db: State, code: Str) -> (Player, Game) {

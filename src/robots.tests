@@ -1,9 +1,14 @@
 import test_tabs { css }
+import server/private_rows { Private }
 import server/scenarios { TestClient, becomes_true, kill, start, wait }
 import ./account { joined }
 import ./dealing { game_seen_by }
+import ./hand { Hand }
+import ./hotel { Hotel }
 import ./lobby { gather, seen_by }
 import ./main { play }
+import ./notebooks { Recorded }
+import ./sample_games { duel_hands, duel_opening, duel_sequel }
 import ./turns { plain_move }
 
 with scenarios
@@ -43,6 +48,24 @@ test "robots play until it's a person's turn, even across a restart" {
     wait(1h)
     expect game_seen_by(ann, code).turn == turn + 3 and game_seen_by(ann, code).current == 0
   })
+}
+
+test "a robot goes by the whole of the saved logbook" {
+  var db = State {}, recorded = Recorded { game: Game(2, first: 0) }
+  for (card, room) in duel_opening + duel_sequel {
+    recorded.play(Move { card, room }, duel_hands().map(hand => hand.lucky.list()))
+  }
+
+  for entry in recorded.entries { logbook.add(edit db, "ritz", entry.seat, entry.event) }
+  for i in 0..46 { logbook.add(edit db, "ritz", i % 2, :skipped) }
+  players = ["zeno", "bo"].map(id => Player { id, name: id, is_robot: id == "zeno" })
+  hotel = Hotel { name: "The Ritz", host_id: "bo", pace: :brisk, changed: Moment.epoch(), players }
+  db.hotels.insert("ritz", Hotel { ..hotel, game: recorded.game })
+
+  // Both cards take Bo's guest to a room that could be lucky, but Mirror's was ruled out long ago.
+  hand = Hand { lucky: [31, 37, 44], deck: [:staircase, :mirror] }
+  db.hands.insert(("ritz", "zeno"), Private("zeno", hand))
+  expect choose_move(db, "ritz").card == :mirror
 }
 
 test "someone alone plays a whole game against a robot" with test_tabs {

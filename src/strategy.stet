@@ -2,11 +2,13 @@
 import ../share/cards { Card }
 import ../share/guests { Guest, move_all, unused, vacancies }
 import ../share/house_rules { LuckyNumber }
+import ../share/notebook { Notebook }
+import ../share/risks
 import ../share/rooms
 import ./game { Game, Move }
 
 // Returns none if there's no card to play.
-pub fn choose(game: Game, held: [Card], own_lucky: [LuckyNumber]) -> Move? {
+pub fn choose(game: Game, held: [Card], own_lucky: [LuckyNumber], notebooks: [Notebook]) -> Move? {
   claim match result {
     some(move) => held.has(move.card) and game.has_room_for(move)
     none => held.is_empty()
@@ -14,7 +16,13 @@ pub fn choose(game: Game, held: [Card], own_lucky: [LuckyNumber]) -> Move? {
 
   lucky = unused(own_lucky, game.current, game.checked_out)
   own_guests = game.guests.filter(guest => guest.seat == game.current)
-  card = try held.max_by(it => worth(move_all(own_guests, it), lucky))
+  rivals = risks.rivals_of(game.current, notebooks, game.resigned)
+  card = try held.max_by(it => {
+    (moved, risk) = (move_all(own_guests, it), risks.of_card(it, game.guests, rivals))
+    checkouts = moved.count(guest => guest.is_in_any(lucky))
+    (checkouts, -risk.wins.ways, -risk.checks_out.ways, worth(moved, lucky))
+  })
+
   room = vacancies(move_all(game.guests, card)).max_by(number => {
     worth([Guest { arrived: game.turn, seat: game.current, room: rooms.numbered(number) }], lucky)
   })
