@@ -34,7 +34,18 @@
     linear-gradient(to right, var(--wall) 14%, var(--glass) 0 86%, var(--wall) 0) left / 10% 100%;
   mask-image: linear-gradient(to top, #000d, transparent);
 }
-.upstairs p { color: var(--ivory); font: italic .95rem var(--font-heading) }
+.roof { display: grid; grid-template-columns: 1fr auto 1fr; align-items: center; gap: .5rem; width: 100%; height: 1.5rem }
+.preview {
+  justify-self: start;
+  padding-inline: .6rem;
+  border-radius: .3rem;
+  background: #ffe29a;
+  color: var(--ink);
+  font-size: .85rem;
+  line-height: 1.5rem;
+  white-space: nowrap;
+}
+.upstairs p { grid-column: 2; margin: 0; color: var(--ivory); font: italic .95rem var(--font-heading) }
 .upstairs ul {
   position: relative;
   display: flex;
@@ -59,6 +70,7 @@
   font-weight: 600;
   overflow-wrap: anywhere;
 }
+.origin { color: var(--seat); font-size: .75rem; font-weight: 400 }
 
 .facade { padding-inline: 1.5cqw; background: linear-gradient(var(--ledge) 3px, var(--wall) 0) top / 100% 20% }
 .windows {
@@ -89,7 +101,15 @@
 .window.lucky { background: var(--brass); color: var(--ink); box-shadow: 0 0 1.1rem #e8b954aa }
 .star { width: 1.25rem; height: 1.25rem; fill: currentColor }
 
-.door-number { padding-inline: 1px; border-radius: .3rem; background-color: inherit }
+/* The trails pass behind this. */
+.door-number {
+  z-index: 1;
+  margin-block: -1px;
+  padding: 1px 2px;
+  border-radius: .45rem;
+  background-color: inherit;
+  pointer-events: none;
+}
 
 /* A notebook's marks are at a window's edge, where a guest or a star can't hide them. */
 .window[data-mark=possible] { outline: 2px solid var(--seat); outline-offset: -1px }
@@ -104,6 +124,7 @@
 
 .figure {
   position: absolute;
+  z-index: 2;
   display: grid;
   translate: -50% calc(-50% + .65rem);
   filter: drop-shadow(0 1px 2px #000a);

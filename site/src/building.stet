@@ -22,13 +22,17 @@ fn spot_of(room: Room) -> Spot {
 
 fn is_upstairs(guest: Guest) -> Bool { guest.room.compare(rooms.numbered(highest_lucky)) > 0 }
 
-// The children are drawn over the windows. `at_risk` has the rivals' guests who may check out.
+// `before` has the guests where they really are, and `at_risk` those of the rivals' whom the card
+// may check out, where it leaves them.
+pub data Preview { card: Card, before: List<Guest>, at_risk: List<Guest> }
+
+// The children are drawn over the windows.
 pub view Building(
   guests: List<Guest>,
   checked_out: List<Guest> = [],
   lucky: List<LuckyNumber> = [],
   open: OpenNotebook? = none,
-  at_risk: List<Guest> = [],
+  preview: Preview? = none,
   children: view(),
   ...div,
 ) {
@@ -36,7 +40,7 @@ pub view Building(
   live everyone = (guests + checked_out).sorted_by(guest => guest.arrived)
 
   <div class="building" role="group" aria-label="The hotel" ...>
-    <Upstairs guests={guests.filter(is_upstairs)}/>
+    <Upstairs guests={guests.filter(is_upstairs)} preview={preview}/>
     <div class="facade">
       <div class="windows">
         for floor in reverse 0..floors {
@@ -46,11 +50,12 @@ pub view Building(
               number={number}
               owner={guests.first_where(guest => guest.is_in(number))?.seat}
               is_lucky={lucky.any(it => it == number)}
-              is_at_risk={at_risk.any(guest => guest.is_in(number))}
+              is_at_risk={preview?.at_risk.any(guest => guest.is_in(number)) == true}
               open={open}
             />
           }
         }
+        if preview is some(Preview { card, before, .. }) { <Trails guests={before} card={card}/> }
         children()
         for guest in @everyone {
           <Figure guest={guest} has_left={checked_out.has(guest)}/>
@@ -102,14 +107,17 @@ view Figure(guest: Guest, has_left: Bool) {
   </div>
 }
 
-// A line from where each guest is to where the card would send them.
-pub view Trails(guests: List<Guest>, card: Card) {
+// A line from where each guest is to where the card would send them. None goes upstairs, where the
+// tags have no fixed places, so it could end at someone else's. A tag says where it's from instead.
+view Trails(guests: List<Guest>, card: Card) {
   <svg class="trails" aria-hidden="true">
-    for guest in guests if not (is_upstairs(guest) and is_upstairs(guest.moved_by(card))) {
+    for guest in guests if not is_upstairs(guest) {
       start = spot_of(guest.room)
       end = spot_of(card.move(guest.room))
       <g class="seat-{guest.seat}">
-        <line x1="{start.x}%" y1="{start.y}%" x2="{end.x}%" y2="{end.y}%"/>
+        if not is_upstairs(guest.moved_by(card)) {
+          <line x1="{start.x}%" y1="{start.y}%" x2="{end.x}%" y2="{end.y}%"/>
+        }
         <circle cx="{start.x}%" cy="{start.y}%" r="4"/>
       </g>
     }
@@ -128,15 +136,25 @@ pub view Vacancy(room: CheckInRoom, seat: Seat, is_chosen: Bool, on.choose) {
   </button>
 }
 
-view Upstairs(guests: List<Guest>) {
+view Upstairs(guests: List<Guest>, preview: Preview?) {
+  live were_downstairs = preview?.before.filter(guest => not is_upstairs(guest)) else []
+
   <div class="upstairs">
-    <p>"Rooms {highest_lucky + 1} to ∞"</p>
+    <div class="roof">
+      if preview is some(Preview { card, .. }) {
+        <strong class="preview">"Preview: {card.title}"</strong>
+      }
+      <p>"Rooms {highest_lucky + 1} to ∞"</p>
+    </div>
     <ul aria-label="Guests upstairs">
       for guest in by_room(guests) {
         <li>
           <Token seat={guest.seat}/>
           <span class="sr-only">"A {animal(guest.seat)} in room "</span>
           <span class="room-number">{rooms.with_commas(guest.room)}</span>
+          if @were_downstairs.first_where(it => it.arrived == guest.arrived) is some(earlier) {
+            <span class="origin seat-{guest.seat}">" from {earlier.room}"</span>
+          }
         </li>
       }
     </ul>

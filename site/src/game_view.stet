@@ -6,7 +6,7 @@ import ../../share/house_rules { Seat }
 import ../../share/risks
 import ../../src/absence
 import ../../src/hotel_view { GameView, HotelView }
-import ./building { Building, Trails, Vacancy }
+import ./building { Building, Preview, Vacancy }
 import ./finale { Finale }
 import ./front_desk { FrontDesk, Plan }
 import ./hand_view { Hand }
@@ -101,9 +101,12 @@ view Board(hotel: HotelView, game: GameView, open: OpenNotebook?) {
   live empty_rooms = vacancies(@guests)
   live lucky = unused(game.my_lucky, game.my_seat, game.checked_out)
   live rivals = risks.rivals_of(game.my_seat, game.notebooks, game.resigned)
+  live preview = @plan.card.map(card => Preview {
+    card,
+    before: game.guests,
+    at_risk: @guests.filter(guest => risks.may_check_out(guest, @rivals)),
+  })
 
-  // There are none outside a preview, since a guest's own room is ruled out for their player.
-  live at_risk = @guests.filter(guest => risks.may_check_out(guest, @rivals))
   live is_my_turn = game.current == game.my_seat
 
   <Building
@@ -112,10 +115,9 @@ view Board(hotel: HotelView, game: GameView, open: OpenNotebook?) {
     checked_out={game.checked_out}
     lucky={@lucky}
     open={open}
-    at_risk={@at_risk}
+    preview={@preview}
   >
-    if @plan.card is some(card) {
-      <Trails guests={game.guests} card={card}/>
+    if @preview is not none {
       for room in @empty_rooms if @is_my_turn {
         <Vacancy
           room={room}
