@@ -1,7 +1,8 @@
 // These read a notebook back from the hotel.
-import test_tabs { BrowserTab, css }
+import test_tabs { BrowserTab, css, open_tab }
 import server/scenarios { becomes_true }
 import ./absence
+import ./main { play }
 import ./sample_games {
   duel_hands, duel_opening, duel_sequel, play_after, trio_hands, trio_opening,
 }
@@ -82,5 +83,25 @@ test "on a phone, touching a player's name brings their notebook into sight" {
     tab.finger_up()
     expect tab.is_visible("28 rooms possible for Bo")
     expect becomes_true(2s, () => tab.bounding_box(css(".building")).y > -1.0)
+  })
+}
+
+test "a used number is struck out and ticked, for its owner and for a rival" {
+  play_after(duel_hands(), duel_opening + duel_sequel, party => {
+    for (seat, keys) in [(0, "27 ? ?"), (1, "27 36 49")] {
+      tab = party.tab(seat)
+      expect tab.texts(css("li.seat-1 .key")).join(" ") == keys
+        and tab.texts(css(".key s")) == ["27"]
+      expect tab.count(css(".key .stamp")) == 1 and tab.count(css(".key.used .stamp.used")) == 1
+    }
+  })
+}
+
+test "How to play explains each mark and each chance" {
+  play(() => {
+    tab = open_tab("/rules")
+    expect tab.is_visible("The notebook") and tab.is_visible("The risk on a card")
+    expect tab.texts(css("li strong"))
+      == ["Used.", "Ruled out.", "Possible.", "Rival checks out", "Rival wins", "Safe"]
   })
 }

@@ -51,6 +51,18 @@ test "someone who was removed can't sit down again, even after a restart" with t
   })
 }
 
+test "someone who was removed isn't invited, until they're let back in" with test_tabs {
+  play(() => {
+    (ann, bo) = (joined("ann"), joined("bo"))
+    code = gather([ann, bo])
+    id = remove(ann, code, "bo")
+    tab = bo.open_tab("/hotels/{code}")
+    expect tab.is_visible(refusal) and tab.count(css(".marquee .eyebrow")) == 0
+    ann.send(Server.lobby.let_back_in(code, id))
+    expect becomes_true(2s, () => tab.is_visible("You're invited to"))
+  })
+}
+
 // No mutation changes a member's name yet, so this edits the State.
 test "removal goes by the account, and not by its name" {
   var db = State {}

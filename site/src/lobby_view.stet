@@ -14,9 +14,11 @@ import ./tokens { animal, Token }
 pub view Lobby(hotel: HotelView) {
   <main class="flow narrow">
     <hgroup class="marquee">
-      <p class="eyebrow">
-        if hotel.my_seat is none { "You're invited to" } else { "Welcome to" }
-      </p>
+      if not hotel.am_removed {
+        <p class="eyebrow">
+          if hotel.my_seat is none { "You're invited to" } else { "Welcome to" }
+        </p>
+      }
       <h1>{hotel.name}</h1>
       <p>"{hotel.pace.label} · " <a href="/rules?hotel={hotel.code}">"How to play"</a></p>
     </hgroup>

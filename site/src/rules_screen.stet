@@ -3,6 +3,7 @@ import icons { Icon }
 import router
 import ../../share/house_rules { highest_lucky, lowest_lucky, max_players, max_turns, min_players }
 import ./layout { Layout, TopBar }
+import ./notebook_view { Stamp }
 import ./practice { PracticeHotel }
 
 // `hotel` is the code of the one that the reader came from.
@@ -41,6 +42,8 @@ view RulesScreen(hotel: Text? = none) at "/rules" in Layout {
       <h2>"Try the cards"</h2>
       <PracticeHotel/>
     </section>
+    <section><Notebooks/></section>
+    <section><Chances/></section>
     <section><SmallPrint/></section>
   </main>
 }
@@ -50,6 +53,44 @@ view Step(title: Str, children: view()) {
     <h2 class="eyebrow">{title}</h2>
     <p>children()</p>
   </div>
+}
+
+view Notebooks() {
+  <h2>"The notebook"</h2>
+  <p>
+    "Choose a player in the scores to mark their notebook on the hotel, and again to clear it. Everyone sees the same notebooks, which hold only what the whole table has seen. Each room from {lowest_lucky} to {highest_lucky} is one of these:"
+  </p>
+  <ul class="seat-1">
+    <li><Stamp mark={:used}/> <strong>" Used. "</strong> "They checked out of it."</li>
+    <li>
+      <Stamp mark={:ruled_out}/>
+      <strong>" Ruled out. "</strong>
+      "A card left a guest of theirs there, who didn't check out. Nothing more is ruled out once they resign."
+    </li>
+    <li>
+      <Stamp mark={:possible}/>
+      <strong>" Possible. "</strong>
+      "Any other room. Their unused numbers are always among these."
+    </li>
+  </ul>
+}
+
+view Chances() {
+  <h2>"The risk on a card"</h2>
+  <p>
+    "Each of your cards shows what playing it now would risk. Its preview puts a warning sign on each rival's guest who would land on a room that's possible for that rival."
+  </p>
+  <ul>
+    <li><strong>"Rival checks out"</strong> " is the chance that at least one rival does."</li>
+    <li>
+      <strong>"Rival wins"</strong>
+      " is the chance that at least one rival wins, even if you'd share that win."
+    </li>
+    <li><strong>"Safe"</strong> " means that no rival can check out."</li>
+  </ul>
+  <p>
+    "The chances count only rivals who haven't resigned, and take each of their possible rooms to be as likely as any other. If Bo has three unused numbers and 28 rooms possible, a card that takes his guest to one of those rooms risks 3 in 28, or 11%. Chances are rounded, but 100% is a certainty. You may always play a risky card. Robots weigh the same chances."
+  </p>
 }
 
 view SmallPrint() {

@@ -23,7 +23,9 @@
   text-align: center;
 }
 .key.own { background: var(--brass); color: var(--ink) }
-.key.used { background: var(--seat); color: var(--ink) }
+.key.used { position: relative; background: var(--secondary); color: white }
+.key s { text-decoration-thickness: 1px }
+.corner { position: absolute; top: -.3rem; right: -.15rem }
 
 .logbook { --token-size: 1.4rem; display: grid; gap: .6rem; padding: 1rem; font-size: .9rem }
 .logbook ol { display: grid; gap: .6rem; max-height: 20rem; margin: 0; padding: 0; overflow-y: auto }

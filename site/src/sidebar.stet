@@ -4,6 +4,7 @@ import ../../share/guests { Guest }
 import ../../share/house_rules { LuckyNumber, Seat }
 import ../../src/hotel_view { GameView, HotelView, PlayerView }
 import ../../src/logbook { Entry }
+import ./notebook_view { Stamp }
 import ./tokens { Token }
 import ./wording
 
@@ -68,7 +69,9 @@ view OwnKeys(lucky: List<LuckyNumber>, checked_out: List<Guest>) {
 }
 
 view UsedKey(number: Text) {
-  <span class="key used" role="img" aria-label="Checked out of {number}">{number}</span>
+  <span class="key used" role="img" aria-label="Checked out of {number}">
+    <s>{number}</s><Stamp mark={:used} class="corner"/>
+  </span>
 }
 
 pub view Logbook(hotel: HotelView, entries: List<Entry>) {
