@@ -15,5 +15,7 @@ pub fn Notebook.mark(self, room: Int) -> Mark? {
 }
 
 pub fn all_lucky_numbers() -> List<LuckyNumber> {
+  claim every number: LuckyNumber { result.has(number) }
+
   List.filled_by(highest_lucky - lowest_lucky + 1, i => LuckyNumber(lowest_lucky + i))
 }

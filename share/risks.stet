@@ -10,6 +10,12 @@ import ./notebook { Notebook }
 pub data Chance { ways: Int, out_of: Int } where 0 <= ways <= out_of and out_of > 0
 
 pub fn Chance.percent(self) -> Int {
+  claim (result == 100) == (@ways == @out_of)
+
+  // It's the nearest, with halves up, unless that would be 100 for less than a certainty.
+  claim (2 * result - 1) * @out_of <= 200 * @ways
+  claim 200 * @ways < (2 * result + 1) * @out_of or result == 99
+
   nearest = Int((200 * i128(@ways) + @out_of) / (2 * i128(@out_of)))
   if @ways < @out_of { min(nearest, 99) } else { 100 }
 }
@@ -26,45 +32,84 @@ pub fn rivals_of(seat: Seat, notebooks: [Notebook], resigned: [Seat]) -> List<No
 
 // Whether this is a rival's guest, in a room that's possible for that rival.
 pub fn may_check_out(guest: Guest, rivals: [Notebook]) -> Bool {
+  claim result == any rival in rivals {
+    rival.seat == guest.seat and any room in rival.possible { room == guest.room.value() }
+  }
+
   rivals.any(rival => rival.seat == guest.seat and guest.is_in_any(rival.possible))
 }
 
 pub fn of_card(card: Card, guests: [Guest], rivals: [Notebook]) -> Risk {
-  landed = move_all(guests, card).filter(guest => may_check_out(guest, rivals))
-  var deals = 1, with_no_checkout = 1, with_no_win = 1
-  for rival in rivals {
+  require rivals.all(rival => rival.used.size < checkouts_to_win)
+
+  // It's safe just when no rival's guest would land on a room that's possible for that rival.
+  claim result.is_safe() == every rival in rivals { not is_exposed(rival, card, guests) }
+
+  moved = move_all(guests, card)
+  var deals = Deals { all: 1, with_no_win: 1, with_no_checkout: 1 }
+  for done, rival in rivals {
+    invariant deals.are_harmless() == every i in 0..done { not is_exposed(rivals[i], card, guests) }
+
     reached = rival.possible.count(room => {
-      landed.any(guest => guest.seat == rival.seat and guest.is_in(room))
+      moved.any(guest => guest.seat == rival.seat and guest.is_in(room))
     })
 
-    (missed, unused) = (rival.possible.size - reached, numbers_dealt - rival.used.size)
-    deals *= combinations(rival.possible.size, unused)
-    with_no_checkout *= combinations(missed, unused)
-    with_no_win *= sets_with_fewer(checkouts_to_win - rival.used.size, reached, missed, unused)
+    prove (reached > 0) == is_exposed(rival, card, guests)
+    deals = deals.times(deals_for(rival.possible.size, reached, rival.used.size))
   }
 
   Risk {
-    checks_out: Chance { ways: deals - with_no_checkout, out_of: deals },
-    wins: Chance { ways: deals - with_no_win, out_of: deals },
+    checks_out: Chance { ways: deals.all - deals.with_no_checkout, out_of: deals.all },
+    wins: Chance { ways: deals.all - deals.with_no_win, out_of: deals.all },
   }
 }
 
-// Counts the sets of `size` rooms that have fewer than `limit` of the reached ones.
-fn sets_with_fewer(limit: Int, reached: Int, missed: Int, size: Int) -> Int {
-  var sets = 0
-  for hits in 0..limit {
-    sets += combinations(reached, hits) * combinations(missed, size - hits)
+pub spec fn is_exposed(rival: Notebook, card: Card, guests: [Guest]) -> Bool {
+  any guest in guests {
+    guest.seat == rival.seat
+      and any room in rival.possible { room == cards.destination(card, guest.room.value()) }
   }
+}
 
-  sets
+// Counts of the ways in which some rivals' unused numbers could have been dealt.
+type Deals { all: Int, with_no_win: Int, with_no_checkout: Int }
+  claim 0 <= @with_no_checkout <= @with_no_win <= @all and @all > 0
+
+spec fn Deals.are_harmless(self) -> Bool { @with_no_checkout == @all }
+
+// Each rival's numbers are independent of the others'.
+fn Deals.times(self, other: Deals) -> Deals {
+  claim result.are_harmless() == (@are_harmless() and other.are_harmless())
+
+  Deals {
+    all: @all * other.all,
+    with_no_win: @with_no_win * other.with_no_win,
+    with_no_checkout: @with_no_checkout * other.with_no_checkout,
+  }
+}
+
+// For one rival, whose guests would reach that many of their possible rooms.
+fn deals_for(possible: Int, reached: Int, used: Int) -> Deals {
+  require 0 <= reached <= possible and 0 <= used < checkouts_to_win
+  require possible + used >= numbers_dealt
+  claim result.are_harmless() == (reached == 0)
+
+  (missed, unused) = (possible - reached, numbers_dealt - used)
+  with_none = combinations(missed, unused)
+  with_one = reached * combinations(missed, unused - 1)
+  Deals {
+    all: combinations(possible, unused),
+    with_no_win: if used + 1 < checkouts_to_win { with_none + with_one } else { with_none },
+    with_no_checkout: with_none,
+  }
 }
 
 // The ways to choose some of `n` rooms. Nobody has more than three numbers.
 fn combinations(n: Int, chosen: Int) -> Int {
-  require 0 <= chosen <= 3
+  require n >= 0 and 1 <= chosen <= 3
+  claim result >= 0 and (result > 0) == (n >= chosen)
 
   match chosen {
-    0 => 1
     1 => n
     2 => n * (n - 1) / 2
     else => n * (n - 1) * (n - 2) / 6

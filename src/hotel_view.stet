@@ -83,6 +83,7 @@ spec fn is_true_view(shown: GameView?, db: State, user_id: Str, code: Str) -> Bo
     and view.resigned == game.resigned
     and view.is_over == game.is_over()
     and view.winners == game.winners()
+    and view.notebooks == notebooks.of_game(game, logbook.whole(db, code))
     and view.my_seat == seat
     and view.my_lucky == hand.lucky
     and every card: Card { view.my_cards.has(card) == hand.holds(card) }
