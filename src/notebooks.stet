@@ -7,7 +7,7 @@ import ../share/notebook { all_lucky_numbers, Notebook }
 import ../share/rooms
 import ./game { Game, Move }
 import ./logbook { Entry }
-import ./notebook_spec { History, is_step, is_unused_number, is_used, never_mislead }
+import ./notebook_spec { History, is_step, is_unused_number, never_mislead }
 
 // Returns one for each seat, in order. `entries` is the game's whole logbook, oldest first.
 pub fn of_game(game: Game, entries: [Entry]) -> List<Notebook> {
@@ -45,6 +45,10 @@ pub fn of_game(game: Game, entries: [Entry]) -> List<Notebook> {
 
 // No card brings a guest back from above this room, so only a few need following in any game.
 const highest_return = 60
+
+pub proof fn nobody_returns(card: Card, room: Int) {
+  claim if room > highest_return { cards.destination(card, room) > highest_return }
+}
 
 // A guest of this seat's, in this room.
 data Stay { seat: Seat, room: Int }

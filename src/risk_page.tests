@@ -2,7 +2,7 @@
 import test_tabs { BrowserTab, css }
 import server/scenarios { becomes_true, kill, start, wait }
 import ../share/cards { Card }
-import ../share/house_rules { LuckyNumber }
+import ../share/house_rules { CheckInRoom, LuckyNumber }
 import ./absence
 import ./dealing { game_seen_by }
 import ./hotel_view { GameView }
@@ -10,6 +10,7 @@ import ./notebook_page { room_name }
 import ./sample_games {
   duel_hands, duel_opening, duel_sequel, play_after, trio_hands, trio_opening,
 }
+import ./stacked_deal { hand_with }
 
 with scenarios, test_tabs
 
@@ -78,6 +79,17 @@ test "a risk counts every rival who hasn't resigned" {
       "Elevator: Reaches 37, Rival checks out 21%, Rival wins 1%",
       "Staircase: Reaches 37, Safe",
     ]
+  })
+}
+
+// There are 4,060 to the fifth deals, which a browser's own numbers can't count exactly.
+test "a full table's risk is shown" {
+  set_time_limit(2m)
+  turns = List.filled(6, (Card.next_door, CheckInRoom(1))) + [(:elevator, 1)]
+  play_after(List.filled(6, hand_with([47, 48, 49], [])), turns, party => {
+    // Each rival has one guest who would land on a possible room, and 1 - 0.9^5 is 40.951%.
+    expect hints(party.tab(1))
+      == ["Three along: Safe", "Elevator: Rival checks out 41%", "Double: Rival checks out 41%"]
   })
 }
 
