@@ -2,6 +2,8 @@
 
 A number game for two to six players in an endless hotel. Each has three secret lucky numbers. On your turn you play a card that moves every guest, and then check a new guest into an empty room below ten. A guest who reaches their owner's lucky number checks out, and two checkouts win. Friends join by a link or a code, robots can fill empty seats, and a game can be played together or over several days. The page at /rules has the cards to try, and NOTES.md has the finer rules.
 
+Choose a player in the scores to see their notebook on the hotel: which rooms they've used, which are ruled out, and which could still be lucky for them. Each card in your hand shows the chance that it checks a rival out, and that a rival wins. Robots weigh the same chances. Notebooks are worked out from the logbook each time, so they cover games that were saved before they were added.
+
 Someone whom the host removes stays out of that hotel, unless the host lets them back in before the deal. That goes by their account, so a second account gets round it.
 
     stet run --watch    # serves it at http://127.0.0.1:8081, and needs Node 22.15 or later
@@ -35,6 +37,13 @@ Create an account with the code that `stet run` prints in place of mailing it, a
 - "Let back in" lets in just the person that it's asked to.
 - A hotel's screen is told whether its own user is kept out. It's sent the list of who is only if that user is the host, and only until the deal.
 
+**Notebooks and risks** (src/notebooks.stet, src/notebook_spec.stet, share/risks.stet)
+- Given the whole logbook of any game that was played by the rules, each player's unused lucky numbers are possible in their notebook.
+- With such notebooks, a card whose risk is "Safe" checks out no rival's guest.
+- A risk is "Safe" just when no rival's guest would land on a room that's possible for that rival.
+- A chance is rounded to the nearest percent, with halves up, but is 100% only for a certainty.
+- Every player is sent the notebooks that the saved game and its logbook give, whatever any hand holds. A hotel's screen sends them to nobody else.
+
 **Secrets** (src/secrecy.stet)
 - Apart from the checks above, only three pieces of code can look inside a saved hand: a hotel's screen, a robot's choice and a turn. No index can, and only the robots' job can ask for a robot's choice.
 - A deal gives each seat the hand that was drawn for it.
@@ -50,11 +59,13 @@ Create an account with the code that `stet run` prints in place of mailing it, a
 - The saved rules know the robots' job only as a change with no user, which is true of a visitor's too. Claims in src/main.stet keep other code from calling `take_turn`, and from reading the robot's hand to play for it.
 - Any code could test a guess at a whole hand by comparing it with the saved one, since no claim can forbid `==`. Only the rules make that comparison today.
 - Only a turn and a hotel's screen are proved to be accepted when they should be.
+- The saved rules keep a logbook true one change at a time. That those changes add up to the history that the notebook's proof assumes isn't itself proved, and nor is reading the logbook back whole.
 - A robot's moves hint at its own numbers, and more surely than a person's, since it follows a fixed rule.
 
 ## What's checked as it runs
 
 - A hand has three different lucky numbers from 21 to 50, a hotel has six seats at most, and a request's room is from 1 to 9.
+- A notebook has at least as many possible rooms as its player has unused numbers, and a risk is never worked out for a rival who has won.
 - Only staff can set someone else's name.
 - Nobody is seated in more than 300 hotels a day.
 - The rules for every mutation and job are also checked before each change is saved.
@@ -65,17 +76,19 @@ Create an account with the code that `stet run` prints in place of mailing it, a
 - The shuffle, the draw for who goes first, rematches and the limit of 20 hotels.
 - That the host keeps a seat, and gives nobody two.
 - That Remove unseats the player that it's asked to, the words that refuse them, the names in the host's list, and that no other route tells anyone else who was removed.
+- That a notebook rules out all that it should, and the size of a chance that isn't zero. Each is compared with a plain model.
+- Which card a robot prefers, and that the page works out each card's risk from the right guests and rivals, and from nothing secret.
 - The list of one's hotels, and which logbook entries are sent.
 - That over a whole game and its routes, a rival can't tell what a player was dealt, and that someone without a seat can't follow it.
 - That no request panics. Races, lost replies, crashes and restarts.
 - Accounts, and everything on the page.
 
-test/longest_game.py also plays 1,000 turns on the built server, and compares each room with Python's own integers.
+test/longest_game.py also plays 1,000 turns on the built server, and compares each room and notebook with Python's own.
 
 ## Where things are
 
-- share/ has the cards and the rooms, which the server and the page both use.
-- src/game.stet has the rules of play, src/state.stet what's saved, src/fair_play.stet how a saved game may change, and src/access.stet who may do what.
+- share/ has the cards, the rooms and the risks, which the server and the page both use.
+- src/game.stet has the rules of play, src/state.stet what's saved, src/fair_play.stet how a saved game may change, and src/access.stet who may do what. src/notebooks.stet works out the notebooks.
 - site/src/ is the page, which starts in app.stet.
 
 The page uses Stet's look, icons, avatars, dialogs, toasts and tooltips. It leaves out extra/data_table, since the players, the scores and the logbook are short lists whose order is fixed, and extra/zoomable, since the whole hotel fits a phone.
