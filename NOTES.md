@@ -2,7 +2,7 @@
 
 ## Open questions about the spec
 
-None.
+- **Should a player be told of anyone's near misses but their own?** The ticket doesn't say who reads them. A rival's line would name an unused lucky number, and even a rival's count would show which turn left a guest next door to one. Rule 7 forbids that, so each player gets only their own lines and their own count, even once the game is over.
 
 ## Rules that must always hold
 
@@ -10,7 +10,7 @@ None.
 
 - A **visitor** may read how to play, create an account and sign in.
 - **Anyone who is signed in** may open a hotel, and is then its host. With a hotel's code they may see its name and who is in it, and take a seat until the deal, unless its host has removed them. They can't watch its game, and are sent no notebook.
-- A **player** sees every guest, every turn, every checkout and every notebook in their hotel, and their own lucky numbers and cards. They may play on their own turn, skip a rival whose time has run out, and leave.
+- A **player** sees every guest, every turn, every checkout and every notebook in their hotel, and their own lucky numbers, cards and near misses. They may play on their own turn, skip a rival whose time has run out, and leave.
 - The **host** is a player who may also add robots, remove players and let them back in before the deal, and deal. Until the deal they see whom they've removed, and nobody else is sent that list. Otherwise they see no more than any other player.
 - **Staff and admins** look after accounts. They see no more of a hotel than anyone else.
 - The **robots' job** has no account. It isn't to be given more power so that the saved rules can recognize it.
@@ -39,6 +39,12 @@ None.
 - A notebook never misleads. A player's unused lucky number is always possible for them, so a card that's marked "Safe" never checks out a rival's guest.
 - Notebooks and risks come only from what every player has seen happen. They're the same whatever anyone's unused numbers are.
 
+### Near misses
+
+- A near miss that's told of really happened, on that turn, and is counted once.
+- Only a guest's owner is told of its near miss, by a line or by a count, even once the game is over.
+- Near misses change nothing about play: no checkout, winner, notebook, risk or robot's move depends on them.
+
 ## Other rules
 
 - Lucky numbers are from 21 to 50. Two players may be dealt the same one.
@@ -56,6 +62,9 @@ None.
 - A card's risk is the chance that playing it now checks out at least one rival, and the chance that at least one wins, even in a shared win. It counts only rivals who haven't resigned. Every set of a rival's possible rooms is as likely to be their unused numbers, whatever anyone else has.
 - A chance is rounded to the nearest whole percent, with halves up, but only a certainty reads 100%. A chance of zero is left out, and a card with neither reads "Safe". A risky card is played like any other.
 - A preview is labeled with its card, and marks each rival's guest who would land on a room that's possible for that rival. A guest who goes above room 50, or comes back, has no trail. The tag of one who goes up says where from.
+- A **near miss** is when anyone's card leaves a guest in the hotel, one room above or below a lucky number of their owner's that's still unused after that card's checkouts. Floors don't matter, so rooms 20 and 51 can count. A guest between two such numbers has one near miss, which names both. A skip or a resignation gives none, and a player has no more once they've resigned.
+- In "Latest turns", a near miss has a quiet line under its turn, after any checkouts, lowest room first, and no pop-up. It reads "So close! Your cat landed in 30, next door to lucky room 31." It stays as it is if that number is used later, or its player resigns.
+- A player's own score counts their near misses over the whole game, as in "1 of 2 checkouts, 4 near misses", and leaves out a count of zero. "Resigned" has no count.
 - A robot plays after three seconds, and knows only what a person in its seat would. It picks the card that checks out most of its own guests, then the least chance that a rival wins, then the least that one checks out, both unrounded, and then the card that leaves its guests best placed. That may hint at its numbers.
 - Before the deal, the host can close the hotel but can't leave it.
 - Removal goes by the account, whatever its name becomes, and covers that one hotel. The person reads "The host removed you from this hotel." in place of "Take a seat", even once it's full or dealt, and doesn't read "You're invited to". An attempt is refused in the same words, and changes nothing.
