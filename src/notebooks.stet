@@ -1,13 +1,12 @@
 // Works out the notebooks by following the guests through a hotel's logbook. Nothing more is saved
 // for them, so they cover any game, and no hand is read.
-import ../share/cards { Card }
 import ../share/guests { Guest, unused }
 import ../share/house_rules { LuckyNumber, Seat }
 import ../share/notebook { all_lucky_numbers, Notebook }
-import ../share/rooms
 import ./game { Game, Move }
 import ./logbook { Entry }
 import ./notebook_spec { History, is_step, is_unused_number, never_mislead }
+import ./stays { Stay }
 
 // Returns one for each seat, in order. `entries` is the game's whole logbook, oldest first.
 pub fn of_game(game: Game, entries: [Entry]) -> List<Notebook> {
@@ -43,16 +42,6 @@ pub fn of_game(game: Game, entries: [Entry]) -> List<Notebook> {
   List.filled_by(game.player_count, seat => watch.notebook(Seat(seat), game.checked_out))
 }
 
-// No card brings a guest back from above this room, so only a few need following in any game.
-const highest_return = 60
-
-pub proof fn nobody_returns(card: Card, room: Int) {
-  claim if room > highest_return { cards.destination(card, room) > highest_return }
-}
-
-// A guest of this seat's, in this room.
-data Stay { seat: Seat, room: Int }
-
 type Watch {
   followed: List<Stay> = [],   // The guests who could still check out.
   unlucky: Set<Stay> = Set(),  // Everywhere that a card has left one of them.
@@ -70,15 +59,6 @@ fn Watch.follow(edit self, entry: Entry) {
       if room is some(number) { @followed.push(Stay { seat: entry.seat, room: number }) }
     }
   }
-}
-
-// Returns none if the card checks this guest out, or takes them too high to come back.
-fn Stay.after(self, card: Card, leavers: [Guest]) -> Stay? {
-  claim if result is some(stay) { stay.has_come_from(self, card, leavers) }
-
-  room = try card.move(rooms.numbered(@room)).to_int()
-  if room > highest_return or leavers.any(guest => guest.is_in(room)) { return none }
-  Stay { seat: @seat, room }
 }
 
 fn Watch.notebook(self, seat: Seat, checked_out: [Guest]) -> Notebook {
@@ -103,33 +83,6 @@ fn Watch.notebook(self, seat: Seat, checked_out: [Guest]) -> Notebook {
 spec fn Watch.is_sound(self, game: Game, lucky: [List<LuckyNumber>]) -> Bool {
   (every stay in @followed { stay.is_real(game) })
     and every stay in @unlucky { not is_unused_number(game, lucky, stay.seat, stay.room) }
-}
-
-spec fn Stay.is_real(self, game: Game) -> Bool {
-  not game.resigned.has(@seat)
-    and any guest in game.guests { guest.seat == @seat and guest.room.value() == @room }
-}
-
-spec fn Stay.has_come_from(self, was: Stay, card: Card, leavers: [Guest]) -> Bool {
-  @seat == was.seat
-    and @room == cards.destination(card, was.room)
-    and every guest in leavers { guest.room.value() != @room }
-}
-
-// A real guest whom a card doesn't check out is still real, and isn't in an unused lucky room.
-proof fn Stay.stays_on(
-  self,
-  was: Stay,
-  before: Game,
-  move: Move,
-  leavers: [Guest],
-  after: Game,
-  lucky: [List<LuckyNumber>],
-) {
-  require before.after_playing(move, lucky) == after
-    and after.checked_out == before.checked_out + leavers
-  require was.is_real(before) and @has_come_from(was, move.card, leavers)
-  claim @is_real(after) and not is_unused_number(after, lucky, @seat, @room)
 }
 
 spec fn Watch.comes_after(self, earlier: Watch, entry: Entry) -> Bool {

@@ -1,4 +1,5 @@
 import server/scenarios { kill, start }
+import ../share/cards { Card }
 import ../share/house_rules { CheckInRoom }
 import ../share/notebook { Mark }
 import ./absence

@@ -1,0 +1,53 @@
+// Follows one guest through a hotel's logbook, for as long as they could still reach a lucky room.
+import ../share/cards { Card }
+import ../share/guests { Guest }
+import ../share/house_rules { LuckyNumber, Seat }
+import ../share/rooms
+import ./game { Game, Move }
+import ./notebook_spec { is_unused_number }
+
+// No card brings a guest back from above this room, so only a few need following in any game.
+const highest_return = 60
+
+pub proof fn nobody_returns(card: Card, room: Int) {
+  claim if room > highest_return { cards.destination(card, room) > highest_return }
+}
+
+// A guest of this seat's, in this room.
+pub data Stay { seat: Seat, room: Int }
+
+// Returns none if the card checks this guest out, or takes them too high to come back.
+pub fn Stay.after(self, card: Card, leavers: [Guest]) -> Stay? {
+  claim if result is some(stay) { stay.has_come_from(self, card, leavers) }
+
+  room = try card.move(rooms.numbered(@room)).to_int()
+  if room > highest_return or leavers.any(guest => guest.is_in(room)) { return none }
+  Stay { seat: @seat, room }
+}
+
+pub spec fn Stay.is_real(self, game: Game) -> Bool {
+  not game.resigned.has(@seat)
+    and any guest in game.guests { guest.seat == @seat and guest.room.value() == @room }
+}
+
+pub spec fn Stay.has_come_from(self, was: Stay, card: Card, leavers: [Guest]) -> Bool {
+  @seat == was.seat
+    and @room == cards.destination(card, was.room)
+    and every guest in leavers { guest.room.value() != @room }
+}
+
+// A real guest whom a card doesn't check out is still real, and isn't in an unused lucky room.
+pub proof fn Stay.stays_on(
+  self,
+  was: Stay,
+  before: Game,
+  move: Move,
+  leavers: [Guest],
+  after: Game,
+  lucky: [List<LuckyNumber>],
+) {
+  require before.after_playing(move, lucky) == after
+    and after.checked_out == before.checked_out + leavers
+  require was.is_real(before) and @has_come_from(was, move.card, leavers)
+  claim @is_real(after) and not is_unused_number(after, lucky, @seat, @room)
+}
