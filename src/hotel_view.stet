@@ -9,6 +9,7 @@ import ./account
 import ./hand { Hand }
 import ./hotel { Hotel, Player }
 import ./logbook { Entry }
+import ./near_misses { NearMiss }
 import ./notebooks
 import ./rematch
 import ./state { State }
@@ -33,6 +34,7 @@ pub data GameView {
   my_seat: Seat,
   my_lucky: List<LuckyNumber>,
   my_cards: List<Card>,
+  my_near_misses: List<NearMiss>,
 }
 
 // `my_seat` and `game` are none for someone who only has the code.
@@ -86,6 +88,7 @@ spec fn is_true_view(shown: GameView?, db: State, user_id: Str, code: Str) -> Bo
     and view.notebooks == notebooks.of_game(game, logbook.whole(db, code))
     and view.my_seat == seat
     and view.my_lucky == hand.lucky
+    and view.my_near_misses == near_misses.of_player(seat, hand.lucky, logbook.whole(db, code))
     and every card: Card { view.my_cards.has(card) == hand.holds(card) }
 }
 
@@ -109,6 +112,8 @@ fn players_of(hotel: Hotel) -> List<PlayerView> {
 
 fn game_of(db: State, user_id: Str, code: Str, hotel: Hotel) -> GameView? {
   (game, hand) = (try hotel.game, try access.own_hand(db, user_id, code))
+  my_seat = try hotel.seat_of(user_id)
+  entries = logbook.whole(db, code)
   GameView {
     turn: game.turn,
     current: game.current,
@@ -119,10 +124,11 @@ fn game_of(db: State, user_id: Str, code: Str, hotel: Hotel) -> GameView? {
     is_over: game.is_over(),
     winners: game.winners(),
     logbook: logbook.newest(db, code),
-    notebooks: notebooks.of_game(game, logbook.whole(db, code)),
+    notebooks: notebooks.of_game(game, entries),
     rematch_host: rematch.waiting_host(db, hotel),
-    my_seat: try hotel.seat_of(user_id),
+    my_seat,
     my_lucky: hand.lucky.list(),
     my_cards: hand.cards(),
+    my_near_misses: near_misses.of_player(my_seat, hand.lucky, entries),
   }
 }

@@ -81,6 +81,11 @@ pub fn Recorded.play(edit self, move: Move, lucky: [List<LuckyNumber>]) {
   })
 }
 
+pub fn Recorded.skip(edit self) {
+  @entries.push(Entry { number: @entries.size + 1, seat: @game.current, event: :skipped })
+  @game.end_turn()
+}
+
 pub fn Recorded.resign(edit self, seat: Seat) {
   @game.resign(seat)
   @entries.push(Entry { number: @entries.size + 1, seat, event: :resigned })

@@ -1,4 +1,4 @@
-// Two short games, whose notebooks and risks were worked out by hand.
+// Short games, whose notebooks, risks and near misses were worked out by hand.
 import test_tabs { BrowserTab }
 import server/scenarios { TestClient, wait }
 import ../share/cards { Card }
@@ -45,10 +45,37 @@ pub const trio_opening: Turns = [
   (:elevator, 4),
 ]
 
+// Ann plays Bo, and her guests keep landing next door to her numbers.
+pub fn close_hands(bos_numbers: [LuckyNumber; 3] = [41, 45, 48]) -> List<Hand> {
+  anns_deck: List<Card> = [:odd_rooms, :staircase, :carousel, :elevator, :three_along, :next_door]
+  [
+    hand_with([21, 31, 33], anns_deck),
+    hand_with(bos_numbers, [:next_door, :carousel, :three_along, :neighbors, :staircase]),
+  ]
+}
+
+// Her first near miss is on turn 6. She checks out on turn 9, and wins on turn 11.
+pub const close_game: Turns = [
+  (:odd_rooms, 8), (:next_door, 2), (:staircase, 6), (:carousel, 6), (:carousel, 7),
+  (:three_along, 3), (:elevator, 2), (:neighbors, 2), (:three_along, 2), (:staircase, 1),
+  (:next_door, 1),
+]
+
+// Ann plays Bo and Cy. After the opening, Odd rooms takes her guest from 26 to 51.
+pub fn top_floor_hands() -> List<Hand> {
+  [
+    hand_with([38, 44, 50], [:next_door, :odd_rooms]),
+    hand_with([28, 41, 47], [:elevator, :odd_rooms]),
+    hand_with([25, 36, 46], [:double]),
+  ]
+}
+
+pub const top_floor_opening: Turns = [(:next_door, 3), (:elevator, 1), (:double, 1)]
+
 pub data Party { code: Text, players: List<TestClient> }
 
 // Deals these hands to Ann, Bo and so on, and runs a scene after these turns.
-pub fn play_after(hands: [Hand], turns: Turns, scene: fn(Party)) {
+pub fn play_after(hands: [Hand], turns: [(Card, CheckInRoom)], scene: fn(Party)) {
   play_with_hands(hands, () => {
     names = ["Ann", "Bo", "Cy", "Di", "Ed", "Flo"][..hands.size]
     players = names.map(name => joined(name.lower_ascii(), name))
@@ -58,7 +85,7 @@ pub fn play_after(hands: [Hand], turns: Turns, scene: fn(Party)) {
   })
 }
 
-pub fn Party.play(self, turns: Turns) {
+pub fn Party.play(self, turns: [(Card, CheckInRoom)]) {
   for (card, room) in turns {
     game = game_seen_by(@players[0], @code)
     @players[game.current].send(Server.turns.play(@code, game.turn, card, room))
