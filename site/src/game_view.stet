@@ -69,7 +69,7 @@ pub view GameTable(hotel: HotelView, game: GameView) {
     </div>
     <aside class="stack">
       <Scores hotel={hotel} game={game} chosen={@notebook_seat} on.choose={toggle_notebook(value)}/>
-      <Logbook hotel={hotel} entries={game.logbook}/>
+      <Logbook hotel={hotel} game={game}/>
     </aside>
   </main>
 }

@@ -33,3 +33,4 @@
 .logbook li + li { color: var(--muted-foreground) }
 .logbook p { margin: 0 }
 .checkout { color: var(--brass); font-weight: 600 }
+.near-miss { color: var(--muted-foreground); font-style: italic }

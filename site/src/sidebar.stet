@@ -74,21 +74,21 @@ view UsedKey(number: Text) {
   </span>
 }
 
-pub view Logbook(hotel: HotelView, entries: List<Entry>) {
+pub view Logbook(hotel: HotelView, game: GameView) {
   <div class="card logbook">
     <h2 class="eyebrow">"Latest turns"</h2>
-    if entries.is_empty() {
+    if game.logbook.is_empty() {
       <p class="muted">
         "The gold windows are your lucky rooms, and only you can see them. Get guests of yours to two of them to win."
       </p>
     }
     <ol aria-live="polite">
-      for entry in entries { <LogbookLine hotel={hotel} entry={entry}/> }
+      for entry in game.logbook { <LogbookLine hotel={hotel} game={game} entry={entry}/> }
     </ol>
   </div>
 }
 
-view LogbookLine(hotel: HotelView, entry: Entry) {
+view LogbookLine(hotel: HotelView, game: GameView, entry: Entry) {
   live who = wording.subject(hotel, entry.seat)
 
   <li>
@@ -105,6 +105,9 @@ view LogbookLine(hotel: HotelView, entry: Entry) {
           </p>
           for guest in checked_out {
             <p class="checkout">{wording.checkout(hotel, guest)}</p>
+          }
+          for miss in game.my_near_misses if miss.entry == entry.number key miss.room {
+            <p class="near-miss">{wording.near_miss(game.my_seat, miss)}</p>
           }
         }
       }

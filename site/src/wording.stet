@@ -2,6 +2,7 @@
 import ../../share/guests { Guest }
 import ../../share/house_rules { checkouts_to_win, Seat }
 import ../../src/hotel_view { GameView, HotelView }
+import ../../src/near_misses { NearMiss }
 import ./tokens { animal }
 
 pub fn name_of(hotel: HotelView, seat: Seat) -> Text {
@@ -16,6 +17,13 @@ pub fn subject(hotel: HotelView, seat: Seat) -> Text {
 pub fn checkout(hotel: HotelView, guest: Guest) -> Text {
   whose = if guest.seat == hotel.my_seat { "Your" } else { "{name_of(hotel, guest.seat)}'s" }
   "{whose} {animal(guest.seat)} checked out of lucky room {guest.room}!"
+}
+
+// `seat` is the reader's, since nobody is told of a rival's near miss.
+pub fn near_miss(seat: Seat, miss: NearMiss) -> Text {
+  rooms = if miss.next_to.size == 1 { "room" } else { "rooms" }
+  numbers = listed(miss.next_to.map(number => "{number}"))
+  "So close! Your {animal(seat)} landed in {miss.room}, next door to lucky {rooms} {numbers}."
 }
 
 // One card can take a player past the checkouts that they need.
