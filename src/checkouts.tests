@@ -85,7 +85,11 @@ pub fn in_words(items: [Text]) -> Text {
 // Reads Bo's page before and after the Double.
 fn expect_to_read_properly(counts: [Checkouts; 4]) {
   rooms = List.filled_by(4, seat => destinations[seat][..counts[seat]].map(room => "{room}"))
-  scores = ["0 of 2 checkouts", "1 of 2 checkouts", "2 of 2 checkouts", "3 checkouts"]
+  by_count = ["0 of 2 checkouts", "1 of 2 checkouts", "2 of 2 checkouts", "3 checkouts"]
+  var scores = List.filled_by(4, seat => Text(by_count[counts[seat]]))
+
+  // Unless Bo's guest checks out of 46, it's next door to his 47.
+  if counts[1] < 2 { scores[1] += ", 1 near miss" }
   winners = [0, 1, 2, 3].filter(seat => counts[seat] >= 2)
   rivals = winners.filter(seat => seat != 1).map(seat => names[seat])
   headline = match (winners.has(1), rivals.size) {
@@ -104,7 +108,7 @@ fn expect_to_read_properly(counts: [Checkouts; 4]) {
     players[1].send(Server.turns.play(code, 14, :double, 8))
     expect becomes_true(2s, () => not tab.is_visible("Your turn"))
     expect tab.texts(css("h1")) == [headline]
-    expect tab.texts(css(".scores small")) == counts.map(count => Text(scores[count]))
+    expect tab.texts(css(".scores small")) == scores
     expect tab.texts(css(".finale h2")) == winners.map(seat => {
       "{["Ann", "You", "Cy", "Di"][seat]} checked out of {in_words(rooms[seat])}"
     })

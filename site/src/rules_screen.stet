@@ -98,6 +98,9 @@ view SmallPrint() {
   <ul>
     <li>"Everyone has their own shuffled deck of these nine cards, so it pays to count."</li>
     <li>"Each lucky number works once. Two players may be dealt the same one."</li>
+    <li>
+      "A card that leaves a guest of yours one room above or below one of your unused lucky numbers is a near miss, which only you are told of."
+    </li>
     <li>"If one card gives several players their second checkout, they share the win."</li>
     <li>"If your card leaves no empty room below ten, nobody checks in on that turn."</li>
     <li>"Once your time has run out, you can still play until a rival skips you."</li>

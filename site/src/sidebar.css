@@ -2,6 +2,7 @@
 .scores li { position: relative; display: flex; align-items: center; gap: .2rem; margin: 0; padding: .45rem; border-radius: var(--radius) }
 .scores li.current { background: var(--muted); box-shadow: inset 0 0 0 1px var(--seat) }
 .who { flex: 1; display: grid; min-width: 0; margin-inline: .4rem; line-height: 1.25; overflow-wrap: anywhere }
+.near-misses { display: inline-block }
 .who :global(svg) { margin-inline-start: .3rem; color: var(--brass) }
 
 /* The button's ::after covers its row, so that a press anywhere on a player chooses them. */
