@@ -2,7 +2,8 @@
 """Plays all 1,000 turns of a game on the built server, by having two players dodge every checkout.
 
 After each turn, every guest has to be where Python's own integers put them, and each notebook has
-to rule out just the rooms that its player's guests have been in.
+to rule out just the rooms that its player's guests have been in. Each player has to be sent just
+their own near misses, from the whole game.
 """
 import http.client, itertools, json, os, re, subprocess, time, uuid
 
@@ -79,15 +80,16 @@ def play_to_the_end(players):
     code = players[0].call("hotels/open", name="The Long Stay", pace="brisk")
     players[1].call("lobby/join", code=code)
     players[0].call("dealing/deal", code=code)
-    guests, played, visited = {}, [[], []], set()
+    guests, played, visited, near_misses = {}, [[], []], set(), [[], []]
     for turn in itertools.count(1):
         views = [player.call("hotel_view/get", code=code)["game"] for player in players]
         assert [(int(it["room"]), it["seat"]) for it in views[0]["guests"]] == list(guests.items())
         visited |= {(owner, n) for n, owner in guests.items() if n <= 50}
         possible = [[n for n in range(21, 51) if (it, n) not in visited] for it in (0, 1)]
         assert all([it["possible"] for it in view["notebooks"]] == possible for view in views)
+        assert [view["my_near_misses"] for view in views] == near_misses
         if views[0]["is_over"]:
-            assert turn == 1001 and views[0]["winners"] == []
+            assert turn == 1001 and views[0]["winners"] == [] and any(near_misses)
             return guests
 
         seat, lucky = views[0]["current"], [view["my_lucky"] for view in views]
@@ -101,6 +103,9 @@ def play_to_the_end(players):
         played[seat].append(card)
         players[seat].call("turns/play", code=code, turn=turn, card=card, room=room)
         guests = {CARDS[card](n): owner for n, owner in guests.items()} | {room: seat}
+        for n, owner in sorted(guests.items()):
+            if next_to := [it for it in (n - 1, n + 1) if it in lucky[owner]]:
+                near_misses[owner].append({"entry": turn, "room": n, "next_to": next_to})
 
 
 settings = {**os.environ, "SMTP": "log"}
