@@ -14,6 +14,7 @@ import server/private_rows
 import server/saved_state
 import ./access
 import ./hotel_view
+import ./near_misses
 import ./people
 import ./robots
 import ./routes
@@ -35,6 +36,9 @@ claim never uses robots.choose_move except [robots.keep_playing]
 
 // A turn is only taken by its player, or by the job that plays for the robots.
 claim never uses turns.take_turn except [robots.keep_playing, turns.play]
+
+// Near misses are only worked out to be shown, so they can't affect a turn or a robot's choice.
+claim never uses near_misses.of_player except [hotel_view.get]
 
 fn main() {
   system.private_file_modes()  // so that this machine's other users can't read what it saves
