@@ -25,7 +25,6 @@ pub fn of_player(seat: Seat, lucky: [LuckyNumber], entries: [Entry]) -> List<Nea
 
   var found = List<NearMiss>(), watch = Watch { seat }
   for done, entry in entries {
-    invariant watch.seat == seat
     invariant every history: History {
       if is_whole_game(history, entries, seat, lucky) {
         watch.agrees_with(history.games[done]) and are_in_order(found) and every miss: NearMiss {
@@ -102,6 +101,8 @@ fn Watch.near_misses(self, entry: Int, lucky: [LuckyNumber]) -> List<NearMiss> {
 
   found
 }
+
+// ## Why the near misses are just those that happened
 
 // It has the game's checkouts, and just the guests of its seat's who could still check out.
 spec fn Watch.agrees_with(self, game: Game) -> Bool {
