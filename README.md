@@ -4,6 +4,8 @@ A number game for two to six players in an endless hotel. Each has three secret 
 
 Choose a player in the scores to see their notebook on the hotel: which rooms they've used, which are ruled out, and which could still be lucky for them. Each card in your hand shows the chance that it checks a rival out, and that a rival wins. Robots weigh the same chances. Notebooks are worked out from the logbook each time, so they cover games that were saved before they were added.
 
+When a card leaves a guest of yours next door to one of your unused lucky numbers, "Latest turns" tells you of the near miss, and your score counts it. Nobody else is told, since that would give the number away. Near misses are worked out from the logbook too.
+
 Someone whom the host removes stays out of that hotel, unless the host lets them back in before the deal. That goes by their account, so a second account gets round it.
 
     stet run --watch    # serves it at http://127.0.0.1:8081, and needs Node 22.15 or later
@@ -44,6 +46,11 @@ Create an account with the code that `stet run` prints in place of mailing it, a
 - A chance is rounded to the nearest percent, with halves up, but is 100% only for a certainty.
 - Every player is sent the notebooks that the saved game and its logbook give, whatever any hand holds. A hotel's screen sends them to nobody else.
 
+**Near misses** (src/near_misses.stet, src/near_miss_spec.stet)
+- Given the whole logbook of any game that was played by the rules, a player's near misses are just those that happened. Each is listed once, with its turn, its room and just the unused numbers next door, in order of turn and then of room.
+- A player is sent the near misses that the saved logbook and their own numbers give, whatever anyone else holds.
+- Only a hotel's screen asks for them, so no turn or robot's choice does.
+
 **Secrets** (src/secrecy.stet)
 - Apart from the checks above, only three pieces of code can look inside a saved hand: a hotel's screen, a robot's choice and a turn. No index can, and only the robots' job can ask for a robot's choice.
 - A deal gives each seat the hand that was drawn for it.
@@ -59,7 +66,7 @@ Create an account with the code that `stet run` prints in place of mailing it, a
 - The saved rules know the robots' job only as a change with no user, which is true of a visitor's too. Claims in src/main.stet keep other code from calling `take_turn`, and from reading the robot's hand to play for it.
 - Any code could test a guess at a whole hand by comparing it with the saved one, since no claim can forbid `==`. Only the rules make that comparison today.
 - Only a turn and a hotel's screen are proved to be accepted when they should be.
-- The saved rules keep a logbook true one change at a time. That those changes add up to the history that the notebook's proof assumes isn't itself proved, and nor is reading the logbook back whole.
+- The saved rules keep a logbook true one change at a time. That those changes add up to the history that the proofs about notebooks and near misses assume isn't itself proved, and nor is reading the logbook back whole.
 - A robot's moves hint at its own numbers, and more surely than a person's, since it follows a fixed rule.
 
 ## What's checked as it runs
@@ -78,17 +85,18 @@ Create an account with the code that `stet run` prints in place of mailing it, a
 - That Remove unseats the player that it's asked to, the words that refuse them, the names in the host's list, and that no other route tells anyone else who was removed.
 - That a notebook rules out all that it should, and the size of a chance that isn't zero. Each is compared with a plain model.
 - Which card a robot prefers, and that the page works out each card's risk from the right guests and rivals, and from nothing secret.
+- That the page puts each near miss under its own turn, words it rightly, and counts it in just its owner's score.
 - The list of one's hotels, and which logbook entries are sent.
 - That over a whole game and its routes, a rival can't tell what a player was dealt, and that someone without a seat can't follow it.
 - That no request panics. Races, lost replies, crashes and restarts.
 - Accounts, and everything on the page.
 
-test/longest_game.py also plays 1,000 turns on the built server, and compares each room and notebook with Python's own.
+test/longest_game.py also plays 1,000 turns on the built server, and compares each room, notebook and near miss with Python's own.
 
 ## Where things are
 
 - share/ has the cards, the rooms and the risks, which the server and the page both use.
-- src/game.stet has the rules of play, src/state.stet what's saved, src/fair_play.stet how a saved game may change, and src/access.stet who may do what. src/notebooks.stet works out the notebooks.
+- src/game.stet has the rules of play, src/state.stet what's saved, src/fair_play.stet how a saved game may change, and src/access.stet who may do what. src/notebooks.stet works out the notebooks, and src/near_misses.stet the near misses. Both follow guests with src/stays.stet.
 - site/src/ is the page, which starts in app.stet.
 
 The page uses Stet's look, icons, avatars, dialogs, toasts and tooltips. It leaves out extra/data_table, since the players, the scores and the logbook are short lists whose order is fixed, and extra/zoomable, since the whole hotel fits a phone.
