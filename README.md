@@ -15,20 +15,22 @@ Create an account with the code that `stet run` prints in place of mailing it, a
 
 ## What's proved
 
+The proofs are about the server, and the rules that it shares with the page. What the page shows is only tested. Below, a player's *hand* is their lucky numbers and their deck, and a *hotel's view* is what the server sends to someone who opens that hotel.
+
 **The rules of play** (share/, src/game.stet)
 - No two guests ever share a room, however large the numbers become.
-- A turn sends every guest just where its card says, loses none, and adds only the new guest. It takes any room below ten that the card leaves empty, and no other.
+- A turn sends every guest just where its card says, loses none, and adds only the new guest. That guest can have any room below ten that the card leaves empty, and no other.
 - A turn checks out just the guests who land on an unused lucky number of their owner's, unless that player has resigned. The winners are just those with two checkouts or more.
 - When a turn ends, play passes to the next player round the table who hasn't resigned.
 - A game ends just when someone wins, 1,000 turns have gone by, or a resignation leaves one player or only robots.
 
 **A turn on the server** (src/turns.stet)
-- It's accepted just when the game is on, it's the caller's turn and the one that they were looking at, they hold the card, and the room is legal.
+- It's accepted just when the game is on, it's that player's turn, their page is showing that turn, they hold the card, and the room is legal.
 - It saves what the rules of play give for each seat's own lucky numbers, restarts the clock, records the move and its checkouts, and puts the card at the bottom of the deck. It saves nothing else.
 - A robot chooses a card that it holds, and a legal room.
 
-**Every mutation and job, even one that's added later** (src/state.stet)
-- Only the host closes a hotel, adds or removes someone else, or deals. Anyone else can only take the last seat, as a person, or give up their own. A hotel is dealt once, and its game begins empty, with a hand for each player.
+**The saved rules,** which hold for every change, even by code that's added later (src/state.stet)
+- Only the host closes a hotel, adds or removes someone else, or deals. Anyone else can only take the next free seat for themselves, or give up their own. A hotel is dealt once, and its game begins empty, with a hand for each player.
 - A person whom the host removes is kept out of that hotel, and nobody else is. Nobody who is kept out gets a seat there as a person, by any way in. A new hotel keeps nobody out.
 - Only the host keeps someone out or lets them back in, and only before the deal. Letting someone back in changes no seat.
 - A game changes only by a legal turn with a held card, a skip or a resignation, and its logbook gains just that entry.
@@ -37,37 +39,37 @@ Create an account with the code that `stet run` prints in place of mailing it, a
 
 **Removal** (src/lobby.stet, src/hotel_view.stet)
 - "Let back in" lets in just the person that it's asked to.
-- A hotel's screen is told whether its own user is kept out. It's sent the list of who is only if that user is the host, and only until the deal.
+- A hotel's view tells each person whether they're kept out. Only the host is sent the list of everyone who is, and only until the deal.
 
 **Notebooks and risks** (src/notebooks.stet, src/notebook_spec.stet, share/risks.stet)
 - Given the whole logbook of any game that was played by the rules, each player's unused lucky numbers are possible in their notebook.
 - With such notebooks, a card whose risk is "Safe" checks out no rival's guest.
 - A risk is "Safe" just when no rival's guest would land on a room that's possible for that rival.
 - A chance is rounded to the nearest percent, with halves up, but is 100% only for a certainty.
-- Every player is sent the notebooks that the saved game and its logbook give, whatever any hand holds. A hotel's screen sends them to nobody else.
+- Every player is sent the notebooks that the saved game and its logbook give, whatever any hand holds. Nobody else's view of the hotel has them.
 
 **Near misses** (src/near_misses.stet, src/near_miss_spec.stet)
 - Given the whole logbook of any game that was played by the rules, a player's near misses are just those that happened. Each is listed once, with its turn, its room and just the unused numbers next door, in order of turn and then of room.
 - A player is sent the near misses that the saved logbook and their own numbers give, whatever anyone else holds.
-- Only a hotel's screen asks for them, so no turn or robot's choice does.
+- They're worked out only for a hotel's view, and never for a turn or a robot's choice.
 
 **Secrets** (src/secrecy.stet)
-- Apart from the checks above, only three pieces of code can look inside a saved hand: a hotel's screen, a robot's choice and a turn. No index can, and only the robots' job can ask for a robot's choice.
+- Apart from the saved rules, only three pieces of code can look inside a saved hand: a hotel's view, a robot's choice and a turn. Only the job that plays for the robots can ask for a robot's choice.
 - A deal gives each seat the hand that was drawn for it.
-- A screen, a robot's choice and a turn's refusal are the same whatever anyone else holds.
-- Outside its own hand, an unused lucky number makes no difference to what a turn saves, unless it checks a guest out. Nor does an unplayed card. A deal saves nothing of a hand in any other table.
-- Just its players get a game on their screen. They're sent its guests, checkouts, turn and winners as saved, with their own numbers and cards.
+- Changing someone else's hand, and nothing more, makes no difference to a person's view of a hotel, to a robot's choice, or to whether and why a turn is refused.
+- All that a turn saves of a hand, outside that hand, is the card that was played and who checked out. A deal saves nothing of a hand anywhere else.
+- A hotel's view has its game just for its players. They're sent its guests, checkouts, turn and winners as saved, with their own numbers and cards.
 
 ### Where the proofs stop
 
 - They take the word of Stet's store and libraries, and of its sign-in for who is calling.
 - They say nothing of a call that panics, which saves nothing, or of how long a call takes.
 - They cover each change that this build makes, and not rows that were saved in some other way.
-- The saved rules know the robots' job only as a change with no user, which is true of a visitor's too. Claims in src/main.stet keep other code from calling `take_turn`, and from reading the robot's hand to play for it.
-- Any code could test a guess at a whole hand by comparing it with the saved one, since no claim can forbid `==`. Only the rules make that comparison today.
-- Only a turn and a hotel's screen are proved to be accepted when they should be.
-- The saved rules keep a logbook true one change at a time. That those changes add up to the history that the proofs about notebooks and near misses assume isn't itself proved, and nor is reading the logbook back whole.
-- A robot's moves hint at its own numbers, and more surely than a person's, since it follows a fixed rule.
+- The saved rules can't tell the robots' job from a visitor, since neither is signed in. What stops a visitor playing for a robot is the claims in src/main.stet, which list the code that may take a turn or read a hand.
+- Any code could test a guess at a whole hand by comparing it with the saved one, since no claim can forbid `==`. Only the saved rules make that comparison today.
+- Only playing a turn and viewing a hotel are proved to be accepted when they should be. Any other request could be wrongly refused without breaking a proof.
+- The proofs about notebooks, "Safe" cards and near misses assume that they're given the game's whole, true logbook. Each entry is proved true as it's saved, but it's only tested that the entries that are read back make up the whole game.
+- They don't stop a rival working out a number from the play. Everyone sees which rooms a player's guests land in without checking out. And a robot follows a fixed rule, so its moves can give one of its numbers away for certain.
 
 ## What's checked as it runs
 
@@ -75,7 +77,7 @@ Create an account with the code that `stet run` prints in place of mailing it, a
 - A notebook has at least as many possible rooms as its player has unused numbers, and a risk is never worked out for a rival who has won.
 - Only staff can set someone else's name.
 - Nobody is seated in more than 300 hotels a day.
-- The rules for every mutation and job are also checked before each change is saved.
+- The saved rules are also checked before each change is saved.
 
 ## What's only tested
 
@@ -86,7 +88,7 @@ Create an account with the code that `stet run` prints in place of mailing it, a
 - That a notebook rules out all that it should, and the size of a chance that isn't zero. Each is compared with a plain model.
 - Which card a robot prefers, and that the page works out each card's risk from the right guests and rivals, and from nothing secret.
 - That the page puts each near miss under its own turn, words it rightly, and counts it in just its owner's score.
-- The list of one's hotels, and which logbook entries are sent.
+- The list of one's hotels, the time that a player is told they have left, and which logbook entries are sent.
 - That over a whole game and its routes, a rival can't tell what a player was dealt, and that someone without a seat can't follow it.
 - That no request panics. Races, lost replies, crashes and restarts.
 - Accounts, and everything on the page.
