@@ -1,0 +1,35 @@
+// old_data.journal is the store that a scene left on the build at 9c58606. It has Ann, Bo, Cy,
+// "You", and Mal, whose name ends in U+202E. These games were played in it, a minute apart:
+// - "The Ritz", in which Mal beat Bo by `sample_games.close_game`.
+// - "Before", which Ann ended by resigning to Cy.
+// - "Slow game", which was dealt to Bo, Ann and Cy, and is still waiting for Bo.
+// - "After", which Cy ended by resigning to Ann. She then resigned from "Slow game".
+import server/scenarios { TestClient, move_clock, start }
+import ./account { signed_in }
+import ./dealing { game_seen_by }
+import ./hotels
+import ./main
+import ./turns { play_out }
+
+const journal: [u8] = embed "old_data.journal"
+
+// Like `main.play`, but the server starts on that store, an hour after it was saved.
+pub fn play_on_old_data(scene: fn()) {
+  files = [("data/state.0", journal)]
+  scenarios.run(main.main, autostart: false, settings: main.scene_settings(), files: files, () => {
+    move_clock(1h)
+    start([])
+    scene()
+  })
+}
+
+pub fn slow_game(bo: TestClient) -> Text { copy bo.send(Server.hotels.mine()).current[0].code }
+
+test "a game that an earlier build saved can be played to its end" with scenarios {
+  play_on_old_data(() => {
+    (bo, cy) = (signed_in("bo"), signed_in("cy"))
+    code = slow_game(bo)
+    expect game_seen_by(bo, code).resigned == [1]
+    expect not play_out([bo, cy], code).winners.is_empty()
+  })
+}
