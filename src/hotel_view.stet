@@ -3,6 +3,7 @@ import server/backend { User }
 import ../share/cards { Card }
 import ../share/guests { Guest }
 import ../share/house_rules { LuckyNumber, Pace, Seat }
+import ../share/names { Name }
 import ../share/notebook { Notebook }
 import ./access
 import ./account
@@ -15,9 +16,9 @@ import ./rematch
 import ./state { State }
 import ./turn_spec { hand_of }
 
-pub data PlayerView { key id: Text, seat: Seat, name: Text, is_host: Bool, is_robot: Bool }
+pub data PlayerView { key id: Text, seat: Seat, name: Name, is_host: Bool, is_robot: Bool }
 
-pub data RemovedPerson { key id: Text, name: Text }
+pub data RemovedPerson { key id: Text, name: Name }
 
 pub data GameView {
   turn: Int,
@@ -30,7 +31,7 @@ pub data GameView {
   winners: List<Seat>,
   logbook: List<Entry>,
   notebooks: List<Notebook>,
-  rematch_host: Text?,
+  rematch_host: Name?,
   my_seat: Seat,
   my_lucky: List<LuckyNumber>,
   my_cards: List<Card>,
@@ -40,7 +41,7 @@ pub data GameView {
 // `my_seat` and `game` are none for someone who only has the code.
 pub data HotelView {
   code: Text,
-  name: Text,
+  name: Name,
   pace: Pace,
   players: List<PlayerView>,
   removed: List<RemovedPerson>,
@@ -60,10 +61,10 @@ export query get(user: User, db: State, code: Text) -> HotelView {
   removed = access.removed_seen_by(hotel, user.id)
   HotelView {
     code,
-    name: hotel.name,
+    name: Name(hotel.name),
     pace: hotel.pace,
     players: players_of(hotel),
-    removed: removed.map(id => RemovedPerson { id, name: account.name_of(db, id) }),
+    removed: removed.map(id => RemovedPerson { id, name: Name(account.name_of(db, id)) }),
     my_seat: hotel.seat_of(user.id),
     is_hosting: hotel.host_id == user.id,
     is_dealt: hotel.game is not none,
@@ -104,7 +105,7 @@ fn players_of(hotel: Hotel) -> List<PlayerView> {
   var players = List<PlayerView>()
   for seat, player in hotel.players {
     Player { id, name, is_robot } = player
-    players.push(PlayerView { id, seat, name, is_host: id == hotel.host_id, is_robot })
+    players.push(PlayerView { id, seat, name: Name(name), is_host: id == hotel.host_id, is_robot })
   }
 
   players

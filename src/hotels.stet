@@ -3,6 +3,7 @@ import calls
 import server/backend { After, Tx, User }
 import ../share/codes
 import ../share/house_rules { Pace }
+import ../share/names { Name }
 import ./access
 import ./account
 import ./hotel { Hotel, HotelName, Player }
@@ -11,11 +12,11 @@ import ./state { State }
 pub type Standing =
   | in_lobby
   | my_turn
-  | waiting_for(name: Text)
+  | waiting_for(name: Name)
   | resigned
-  | over(has_won: Bool, other_winners: List<Text>)
+  | over(has_won: Bool, other_winners: List<Name>)
 
-pub data Listing { key code: Text, name: Text, players: List<Text>, standing: Standing }
+pub data Listing { key code: Text, name: Name, players: List<Name>, standing: Standing }
 pub data Listings { current: List<Listing>, past: List<Listing> }
 
 export query mine(user: User, db: State) -> Listings {
@@ -25,8 +26,8 @@ export query mine(user: User, db: State) -> Listings {
 }
 
 fn listing(code: Str, hotel: Hotel, user_id: Str) -> Listing {
-  players = hotel.players.map(player => player.name)
-  Listing { code, name: hotel.name, players, standing: standing(hotel, user_id) }
+  players = hotel.players.map(player => Name(player.name))
+  Listing { code, name: Name(hotel.name), players, standing: standing(hotel, user_id) }
 }
 
 fn standing(hotel: Hotel, user_id: Str) -> Standing {
@@ -34,11 +35,12 @@ fn standing(hotel: Hotel, user_id: Str) -> Standing {
   own_seat = hotel.seat_of(user_id) else panic("only a player's own hotels are listed")
   if game.is_over() {
     others = game.winners().filter(seat => seat != own_seat)
-    return :over(game.has_won(own_seat), others.map(seat => hotel.players[seat].name))
+    return :over(game.has_won(own_seat), others.map(seat => Name(hotel.players[seat].name)))
   }
 
   if game.resigned.has(own_seat) { return :resigned }
-  if game.current == own_seat { :my_turn } else { :waiting_for(hotel.players[game.current].name) }
+  if game.current == own_seat { return :my_turn }
+  :waiting_for(Name(hotel.players[game.current].name))
 }
 
 // Returns the new hotel's code. A transaction can't draw random numbers, so that comes first.

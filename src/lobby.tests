@@ -20,7 +20,7 @@ pub fn seen_by(person: TestClient, code: Str) -> HotelView {
 }
 
 pub fn names(person: TestClient, code: Str) -> List<Text> {
-  seen_by(person, code).players.map(player => player.name)
+  seen_by(person, code).players.map(player => Text(player.name))
 }
 
 test "joining twice takes one seat, and leaving gives it up" {

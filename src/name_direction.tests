@@ -1,10 +1,13 @@
 // A name may be written from right to left, or hold invisible characters that change direction.
 import test_tabs { BrowserTab, css }
-import server/scenarios { TestClient }
+import server/scenarios { TestClient, becomes_true, wait }
+import ../share/names { keeps_direction }
 import ./account { joined, signed_in }
 import ./dealing { start_game }
 import ./hotels
+import ./lobby { gather, seen_by }
 import ./old_data { play_on_old_data }
+import ./rematch
 import ./sample_games { close_game, close_hands, Party }
 import ./stacked_deal { play_with_hands }
 
@@ -41,5 +44,42 @@ test "so does one that an earlier build saved" {
   play_on_old_data(() => {
     bo = signed_in("bo")
     expect_mal_to_read_plainly(bo.open_tab("/hotels/{bo.send(Server.hotels.mine()).past[0].code}"))
+  })
+}
+
+// Waits for the tab to show these words, and then checks its title and every line.
+fn expect_nothing_turned(tab: BrowserTab, showing: Str) {
+  expect becomes_true(2s, () => tab.screen().contains(showing))
+  for line in tab.screen().lines() + [tab.title()] { expect keeps_direction(line) }
+}
+
+test "on every screen, neither a person's name nor a hotel's turns the text around it" {
+  name = each("דוד", "م ٣", "\u{2069}\u{202E}Mal\u{2029}ד\u{2067}")
+  play_with_hands(close_hands(), () => {
+    (mal, bo) = (joined("mal", name), joined("bo", name))
+    expect_nothing_turned(signed_in("admin").open_tab("/people"), "(mal@example.com)")
+
+    code = gather([mal, bo], name)
+    (host, bos_id) = (mal.open_tab("/hotels/{code}"), copy seen_by(mal, code).players[1].id)
+    expect_nothing_turned(host, "Remove")
+    mal.send(Server.lobby.remove(code, bos_id))
+    expect_nothing_turned(host, "Let back in")
+    host.click("Close the hotel")
+    expect_nothing_turned(host, "Everyone loses their seat")
+    mal.send(Server.lobby.let_back_in(code, bos_id))
+    bo.send(Server.lobby.join(code))
+
+    mal.send(Server.dealing.deal(code))
+    party = Party { code, players: [mal, bo] }
+    (game, home) = (party.tab(1), bo.open_tab("/", "phone"))
+    expect_nothing_turned(home, "'s turn")
+    game.click(css("li.seat-0 .notebook"))
+    wait(2m)
+    expect_nothing_turned(game, "Skip ")
+
+    party.play(close_game)
+    _ = mal.send(Server.rematch.play_again(code))
+    expect_nothing_turned(game, "'s rematch")
+    expect_nothing_turned(home, " wins")
   })
 }

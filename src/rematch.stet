@@ -1,6 +1,7 @@
 // Playing again with the same friends, without sending round a new code.
 import calls
 import server/backend { After, Tx, User }
+import ../share/names { Name }
 import ./access
 import ./hotel { Hotel }
 import ./hotels
@@ -32,8 +33,8 @@ Rematch is backend.Change {
 }
 
 // The name of whoever has opened a rematch, for as long as it's waiting for players.
-pub fn waiting_host(db: State, last: Hotel) -> Text? {
+pub fn waiting_host(db: State, last: Hotel) -> Name? {
   next = try db.hotels.get(try last.rematch)
   if next.game is not none { return none }
-  next.players.first_where(player => player.id == next.host_id)?.name
+  Name(try next.players.first_where(player => player.id == next.host_id)?.name)
 }

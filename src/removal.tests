@@ -20,7 +20,7 @@ const refusal = "The host removed you from this hotel."
 // Returns the id of the player who is removed.
 pub fn remove(host: TestClient, code: Str, name: Str) -> Text {
   players = seen_by(host, code).players
-  player = players.first_where(it => it.name == name) else panic("they have a seat")
+  player = players.first_where(it => Str(it.name) == name) else panic("they have a seat")
   host.send(Server.lobby.remove(code, player.id))
   player.id
 }
@@ -250,8 +250,8 @@ test "a lobby agrees with a plain model, whoever comes and goes" (steps: [Step; 
       }
 
       view = seen_by(ann, code)
-      expect view.players.map(player => player.name) == seated
-      expect view.removed.map(person => person.name) == kept_out
+      expect view.players.map(player => Text(player.name)) == seated
+      expect view.removed.map(person => Text(person.name)) == kept_out
     }
   })
 }

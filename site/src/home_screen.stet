@@ -39,7 +39,7 @@ view ListingCard(listing: Listing) {
     </span>
     <div>
       <h3>{listing.name}</h3>
-      <p class="muted">{listing.players.join(", ")}</p>
+      <p class="muted">{listing.players.map(name => "{name}").join(", ")}</p>
     </div>
     match listing.standing {
       :in_lobby => <span class="badge">"In the lobby"</span>

@@ -18,7 +18,7 @@ view HotelScreen(code: Text) at "/hotels/{code}" in MemberLayout {
     }
   }
 
-  <title>{@hotel.name}</title>
+  <title>"{@hotel.name}"</title>
   if @hotel.game is some(game) {
     <GameTable hotel={@hotel} game={game}/>
   } else {

@@ -32,7 +32,7 @@ pub view MemberLayout(children: view()) in Layout {
 
   <TopBar>
     <a class="account" href="/account" aria-label="Your account">
-      <Avatar name={@name}/>
+      <Avatar name={Str(@name)}/>
       <span class="wide-only">{@name}</span>
     </a>
     <button class="ghost small" on.click={Server.sign_out("/")}>"Sign out"</button>

@@ -1,9 +1,10 @@
 // How a player's notebook is shown on the hotel.
 import icons { Icon }
+import ../../share/names { Name }
 import ../../share/notebook { Mark, Notebook }
 
 // The notebook that the reader has chosen, and its player's name.
-pub data OpenNotebook { name: Text, notebook: Notebook }
+pub data OpenNotebook { name: Name, notebook: Notebook }
 
 // What a screen reader adds to a room's name.
 pub fn OpenNotebook.describe(self, room: Int) -> Text? {

@@ -1,17 +1,18 @@
 // The sentences that tell a player how their game stands.
 import ../../share/guests { Guest }
 import ../../share/house_rules { checkouts_to_win, Seat }
+import ../../share/names { Name }
 import ../../src/hotel_view { GameView, HotelView }
 import ../../src/near_misses { NearMiss }
 import ./tokens { animal }
 
-pub fn name_of(hotel: HotelView, seat: Seat) -> Text {
+pub fn name_of(hotel: HotelView, seat: Seat) -> Name {
   hotel.players.get(seat)?.name else "Someone"
 }
 
 // For the start of a sentence.
 pub fn subject(hotel: HotelView, seat: Seat) -> Text {
-  if seat == hotel.my_seat { "You" } else { name_of(hotel, seat) }
+  if seat == hotel.my_seat { "You" } else { "{name_of(hotel, seat)}" }
 }
 
 pub fn checkout(hotel: HotelView, guest: Guest) -> Text {
@@ -41,8 +42,8 @@ pub fn headline(hotel: HotelView, game: GameView) -> Text {
   if game.current == game.my_seat { "Your turn" } else { "{name_of(hotel, game.current)}'s turn" }
 }
 
-pub fn outcome(has_won: Bool, other_winners: [Text]) -> Text {
-  others = listed(other_winners)
+pub fn outcome(has_won: Bool, other_winners: [Name]) -> Text {
+  others = listed(other_winners.map(name => "{name}"))
   match (has_won, other_winners.size) {
     (true, 0) => "You win!"
     (true, _) => "You share the win with {others}"
