@@ -45,6 +45,10 @@
 - Only a guest's owner is told of its near miss, by a line or by a count, even once the game is over.
 - Near misses change nothing about play: no checkout, winner, notebook, risk or robot's move depends on them.
 
+### Names
+
+- No name, a person's or a hotel's, changes how the text around it reads, on any screen or in the tab's title.
+
 ## Other rules
 
 - Lucky numbers are from 21 to 50. Two players may be dealt the same one.
@@ -66,6 +70,7 @@
 - In "Latest turns", a near miss has a quiet line under its turn, after any checkouts, lowest room first, and no pop-up. It reads "So close! Your cat landed in 30, next door to lucky room 31." It stays as it is if that number is used later, or its player resigns.
 - A player's own score counts their near misses over the whole game, as in "1 of 2 checkouts, 4 near misses", and leaves out a count of zero. "Resigned" has no count.
 - A robot plays after three seconds, and knows only what a person in its seat would. It picks the card that checks out most of its own guests, then the least chance that a rival wins, then the least that one checks out, both unrounded, and then the card that leaves its guests best placed. That may hint at its numbers.
+- A name is saved as it was typed, and shown in the direction of its own letters. Invisible overrides, embeddings and isolates in it are left out, and a line break is shown as a space.
 - Before the deal, the host can close the hotel but can't leave it.
 - Removal goes by the account, whatever its name becomes, and covers that one hotel. The person reads "The host removed you from this hotel." in place of "Take a seat", even once it's full or dealt, and doesn't read "You're invited to". An attempt is refused in the same words, and changes nothing.
 - "Let back in" seats nobody. The person may then take a seat as anyone may.

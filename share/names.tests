@@ -41,3 +41,6 @@ test "whatever a name holds, it keeps its letters and turns nothing around it" (
     shown.char_list().first_where(char => backward.has(char) or "aé李\u{200E}".contains("{char}"))
   expect first is none or not backward.any(char => char == first)
 }
+
+expect "{Name("Gödel")} and {Name("李")}" == "Gödel and 李"
+expect "{Name("דוד")} wins" == "\u{200E}\u{2068}דוד\u{2069} wins"

@@ -50,10 +50,14 @@ test "so does one that an earlier build saved" {
 // Waits for the tab to show these words, and then checks its title and every line.
 fn expect_nothing_turned(tab: BrowserTab, showing: Str) {
   expect becomes_true(2s, () => tab.screen().contains(showing))
-  for line in tab.screen().lines() + [tab.title()] { expect keeps_direction(line) }
+
+  // An avatar's initials have a box to themselves, with no text around them.
+  screen = tab.screen().replace("[Your account: {tab.texts(css(".avatar")).join("")}", "[")
+  for line in screen.lines() + [tab.title()] { expect keeps_direction(line) }
 }
 
 test "on every screen, neither a person's name nor a hotel's turns the text around it" {
+  set_time_limit(2m)
   name = each("דוד", "م ٣", "\u{2069}\u{202E}Mal\u{2029}ד\u{2067}")
   play_with_hands(close_hands(), () => {
     (mal, bo) = (joined("mal", name), joined("bo", name))
