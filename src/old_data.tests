@@ -13,11 +13,12 @@ import ./turns { play_out }
 
 const journal: [u8] = embed "old_data.journal"
 
-// Like `main.play`, but the server starts on that store, an hour after it was saved.
+// Like `main.play`, but the server starts on that store, three days after it was saved. Every scene
+// uses the same idempotency keys, so the ones that it holds have to have expired.
 pub fn play_on_old_data(scene: fn()) {
   files = [("data/state.0", journal)]
   scenarios.run(main.main, autostart: false, settings: main.scene_settings(), files: files, () => {
-    move_clock(1h)
+    move_clock(72h)
     start([])
     scene()
   })
