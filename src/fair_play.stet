@@ -2,7 +2,7 @@
 // the mutations, since those have claims of their own, but none of the checks in access.stet.
 import server/private_rows
 import ../share/cards { Card }
-import ../share/house_rules { LuckyNumber, Seat }
+import ../share/house_rules { LuckyNumber, max_players, Seat }
 import ./game { Game, Move }
 import ./hand { Hand }
 import ./hotel { Hotel }
@@ -96,6 +96,19 @@ pub fn resigns_only_self(was: Hotel?, now: Hotel?, user_id: Str) -> Bool {
   (some(hotel), some(earlier), some(later)) = (was, was?.game, now?.game) else return true
   later.resigned == earlier.resigned
     or (hotel.seat_of(user_id) is some(seat) and later.resigned == earlier.resigned + [seat])
+}
+
+// Whether each player who had finished keeps their date, and each who finishes now gets this one.
+pub fn dates_each_finish(was: Hotel?, now: Hotel?, time: Moment) -> Bool {
+  (some(earlier), some(later)) = (was, now) else return true
+  List.filled_by(max_players, seat => Seat(seat)).all(seat => {
+    if has_finished(earlier, seat) { return later.finished_at(seat) == earlier.finished_at(seat) }
+    later.finished_at(seat) == if has_finished(later, seat) { some(time) } else { none }
+  })
+}
+
+fn has_finished(hotel: Hotel, seat: Seat) -> Bool {
+  hotel.game is some(game) and (game.is_over() or game.resigned.has(seat))
 }
 
 // Whether replaying the new entry on the game as it was gives the game that's being saved.

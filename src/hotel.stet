@@ -41,6 +41,8 @@ pub fn Hotel.robot_to_play(self) -> Player? {
 
 pub fn Hotel.turn_ends(self) -> Moment { @changed + @pace.turn_time }
 
-pub fn Hotel.is_finished_for(self, seat: Seat) -> Bool {
-  @game is some(game) and (game.is_over() or game.resigned.has(seat))
+// When that player resigned, or else when the game ended. It's none until then.
+pub fn Hotel.finished_at(self, seat: Seat) -> Moment? {
+  game = try @game
+  if game.is_over() or game.resigned.has(seat) { @changed } else { none }
 }

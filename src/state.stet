@@ -31,8 +31,8 @@ pub HotelIndexes is store.Indexes<Text, Hotel> {
   fn add_keys(edit self, _code: Text, hotel: Hotel) {
     for seat, player in hotel.players {
       if player.is_robot { continue }
-      if hotel.is_finished_for(seat) {
-        @past.add((player.id, hotel.changed))
+      if hotel.finished_at(seat) is some(time) {
+        @past.add((player.id, time))
       } else {
         @current.add(player.id)
       }
@@ -180,6 +180,13 @@ pub State is saved_state.Stored {
 
     kept_results = tx.keeps_rule("a game that's over never changes", stays_over)
     proved require kept_results
+
+    is_dated = hotels.all_changes(before.hotels, (_, was, now) => {
+      fair_play.dates_each_finish(was, now, tx.now)
+    })
+
+    kept_dates = tx.keeps_rule("a player's game is dated as it finishes, and for good", is_dated)
+    proved require kept_dates
 
     only_grows = logbook.all_old_rows(before.logbook, _ => false)
     kept_logbook = tx.keeps_rule("the record of a turn is never changed", only_grows)
