@@ -45,6 +45,12 @@
 - Only a guest's owner is told of its near miss, by a line or by a count, even once the game is over.
 - Near misses change nothing about play: no checkout, winner, notebook, risk or robot's move depends on them.
 
+### Finished games
+
+- A game that's finished for me keeps its place among my finished games, whatever anyone does in it afterwards.
+- Resigning out of turn doesn't restart anyone's clock.
+- Everything that an earlier version saved still opens and plays.
+
 ### Names
 
 - No name, a person's or a hotel's, changes how the text around it reads, on any screen or in the tab's title.
@@ -77,4 +83,5 @@
 - Someone who gives up their own seat can come back, even if the host's Remove arrives just after they left. A robot that was removed can be added again. Neither is listed as removed.
 - Whoever first asks for a rematch hosts it, with the same name, pace and robots. The others choose whether to join. Once it's dealt or closed, the next to ask hosts another, even if they were removed from it. Until then, someone who was removed from it is refused, and no hotel is opened.
 - Nobody can be in more than 20 unfinished hotels at once, or take a seat while those and the ones that they finished in the last 24 hours come to 300.
+- For a player who resigns, a game is finished at that moment, both for that limit and for "Recent stays". For the others it's finished when it ends.
 - Finished games are kept for good. The first screen shows a player's last 20 finished games, and a logbook its last 40 entries.

@@ -6,6 +6,8 @@ Choose a player in the scores to see their notebook on the hotel: which rooms th
 
 When a card leaves a guest of yours next door to one of your unused lucky numbers, "Latest turns" tells you of the near miss, and your score counts it. Nobody else is told, since that would give the number away. Near misses are worked out from the logbook too.
 
+For a player who resigns, a game is finished at that moment, both in "Recent stays" and for the limit of 300 hotels a day. A resignation that was saved before such times were recorded keeps the date that it had at the upgrade: when that game's latest turn began, or when the game ended if it was over. That date doesn't move again.
+
 Someone whom the host removes stays out of that hotel, unless the host lets them back in before the deal. That goes by their account, so a second account gets round it.
 
     stet run --watch    # serves it at http://127.0.0.1:8081, and needs Node 22.15 or later
@@ -35,6 +37,7 @@ The proofs are about the server, and the rules that it shares with the page. Wha
 - Only the host keeps someone out or lets them back in, and only before the deal. Letting someone back in changes no seat.
 - A game changes only by a legal turn with a held card, a skip or a resignation, and its logbook gains just that entry.
 - No user can play another's turn or a robot's, or resign for someone else. Only a rival who is still playing can skip a turn, and only once its full time has run out.
+- A game is dated for each player at the moment that they resign, or else at the moment that it ends, and that date never changes.
 - A deck changes only by its owner's turn. Lucky numbers, logbook entries and finished games never change.
 
 **Removal** (src/lobby.stet, src/hotel_view.stet)
@@ -88,6 +91,7 @@ The proofs are about the server, and the rules that it shares with the page. Wha
 - That a notebook rules out all that it should, and the size of a chance that isn't zero. Each is compared with a plain model.
 - Which card a robot prefers, and that the page works out each card's risk from the right guests and rivals, and from nothing secret.
 - That the page puts each near miss under its own turn, words it rightly, and counts it in just its owner's score.
+- That "Recent stays" and the day's limit go by the date when a game finished, and the dates that older resignations are given.
 - The list of one's hotels, the time that a player is told they have left, and which logbook entries are sent.
 - That over a whole game and its routes, a rival can't tell what a player was dealt, and that someone without a seat can't follow it.
 - That no request panics. Races, lost replies, crashes and restarts.
@@ -114,3 +118,5 @@ For a hosting service, run `stet release --verify --target x86_64-linux-gnu` and
 - DATA is the folder that it saves in, which has to be on a disk that lasts. After the first start, set DATA_THERE=1, so that it won't start empty if that disk is missing. Back it up with `out/backup --from FOLDER --to NEW_FOLDER`, and never with cp.
 - ADMIN_EMAIL and ADMIN_PASSWORD add an admin. Use an address that's yours, since its mail can reset the password. If no admin can sign in, a new address adds another.
 - SMTP is the mail relay's HOST:PORT, and SMTP_LOGIN is user:password@HOST if it needs a login. MAIL_FROM is the sender's address, and SITE_URL is where a mail's links lead.
+
+Take a backup before you upgrade from a build that didn't record the times of resignations, since that build won't start on the data afterwards.

@@ -30,6 +30,7 @@ export mutation resign(_user: User, edit db: State, edit tx: Tx, code: Text) {
   if game.still_playing().all(seat => hotel.players[seat].is_robot) { game.abandon() }
 
   if game.turn != playing.game.turn or game.is_over() { hotel.changed = tx.now }
+  hotel.resigned_at[playing.seat] = tx.now
   hotel.game = game
   db.hotels.put(code, hotel)
   logbook.add(edit db, code, playing.seat, :resigned)

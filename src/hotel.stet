@@ -1,5 +1,6 @@
 // A hotel is where a group of friends plays one game. Its players may see all of this but
 // `removed`, which is for the host.
+import server/store
 import ../share/house_rules { max_players, Pace, Seat }
 import ./game { Game }
 
@@ -16,10 +17,36 @@ pub data Hotel {
   pace: Pace,
   players: List<Player>,
   game: Game? = none,        // It's none until the deal.
-  changed: Moment,           // When it was opened, or after the deal, when this turn began.
+  changed: Moment,           // When it was opened, this turn began, or the game ended.
   rematch: Text? = none,     // The code of the hotel that its players went on to.
   removed: List<Text> = [],  // The ids of the people whom the host is keeping out.
+  resigned_at: Map<Seat, Moment> = Map(),
 } where players.size <= max_players
+
+pub Hotel is store.Row {
+  version = 2
+
+  // Version 1 didn't save when someone resigned, and listed their game by `changed`. They keep
+  // that date, so the game stays where it was in their list.
+  fn upgrade(take old: HotelV1) -> Hotel {
+    HotelV1 { name, host_id, pace, players, game, changed, rematch, removed } = take old
+    resigned_at = Map.of(game?.resigned else [], seat => (seat, changed))
+    Hotel { name, host_id, pace, players, game, changed, rematch, removed, resigned_at }
+  }
+}
+
+data HotelV1 {
+  name: HotelName,
+  host_id: Text,
+  pace: Pace,
+  players: List<Player>,
+  game: Game? = none,
+  changed: Moment,
+  rematch: Text? = none,
+  removed: List<Text> = [],
+} where players.size <= max_players
+
+pub HotelV1 is store.Row
 
 pub fn Hotel.seat_of(self, player_id: Str) -> Seat? {
   claim match result {
@@ -44,5 +71,6 @@ pub fn Hotel.turn_ends(self) -> Moment { @changed + @pace.turn_time }
 // When that player resigned, or else when the game ended. It's none until then.
 pub fn Hotel.finished_at(self, seat: Seat) -> Moment? {
   game = try @game
-  if game.is_over() or game.resigned.has(seat) { @changed } else { none }
+  if game.resigned.has(seat) { return @resigned_at.get(seat) }
+  if game.is_over() { @changed } else { none }
 }

@@ -181,13 +181,6 @@ pub State is saved_state.Stored {
     kept_results = tx.keeps_rule("a game that's over never changes", stays_over)
     proved require kept_results
 
-    is_dated = hotels.all_changes(before.hotels, (_, was, now) => {
-      fair_play.dates_each_finish(was, now, tx.now)
-    })
-
-    kept_dates = tx.keeps_rule("a player's game is dated as it finishes, and for good", is_dated)
-    proved require kept_dates
-
     only_grows = logbook.all_old_rows(before.logbook, _ => false)
     kept_logbook = tx.keeps_rule("the record of a turn is never changed", only_grows)
     proved require kept_logbook
@@ -205,6 +198,13 @@ pub State is saved_state.Stored {
 
     kept_truth = tx.keeps_rule("only what happened is recorded", is_truthful)
     proved require kept_truth
+
+    is_dated = hotels.all_changes(before.hotels, (_, was, now) => {
+      fair_play.dates_each_finish(was, now, tx.now)
+    })
+
+    kept_dates = tx.keeps_rule("a player's game is dated as it finishes, and for good", is_dated)
+    proved require kept_dates
 
     has_same_luck = hands.all_changes(before.hands, (_, was, now) => keeps_its_luck(was, now))
     kept_luck = tx.keeps_rule("nobody's lucky numbers ever change", has_same_luck)

@@ -43,7 +43,12 @@ fn robots_hotel() -> Hotel {
   players = ["zeno", "ann", "bo", "cy"].map(id => Player { id, name: id, is_robot: id == "zeno" })
   var game = Game(4, first: 0)
   game.resign(3)
-  Hotel { ..anns_hotel(), players, game }
+  Hotel {
+    ..anns_hotel(),
+    players,
+    game,
+    resigned_at: Map.of([Seat(3)], it => (it, Moment.epoch())),
+  }
 }
 
 // Returns the name of the first rule that `user_id` breaks by making this edit. Ann and Bo are
@@ -117,6 +122,7 @@ fn skip_first(edit db: State, code: Str, elapsed: Duration) {
 
 fn resign(edit db: State, code: Str, seat: Seat) {
   edit_game(edit db, code, (edit game) => game.resign(seat))
+  _ = db.hotels.update(code, hotel => { hotel.resigned_at[seat] = hotel.changed })
   logbook.add(edit db, code, seat, :resigned)
 }
 
@@ -338,6 +344,28 @@ test "only what happened is recorded" {
   })
 
   expect broken == rule
+}
+
+const dated = "a player's game is dated as it finishes, and for good"
+
+test "a resignation is dated at its own time, and not at its turn's" {
+  expect rule_broken_by("bo", elapsed: 1m, db => resign(edit db, "tesla", 2)) == dated
+  broken = rule_broken_by("bo", (edit db) => {
+    resign(edit db, "tesla", 2)
+    _ = db.hotels.update("tesla", hotel => { _ = hotel.resigned_at.swap_remove(2) })
+  })
+
+  expect broken == dated
+}
+
+test "the date of a resignation, or of a game's end, never changes" {
+  later = Moment.epoch() + 1m
+  (code, hotel) = each(
+    ("tesla", Hotel { ..robots_hotel(), resigned_at: Map.of([Seat(3)], it => (it, later)) }),
+    ("tesla", Hotel { ..robots_hotel(), resigned_at: Map() }),
+    ("astor", Hotel { ..won_hotel(), changed: later }),
+  )
+  expect rule_broken_by("ann", elapsed: 1m, db => db.hotels.put(code, hotel)) == dated
 }
 
 test "nobody's lucky numbers ever change" {
