@@ -1,10 +1,14 @@
 // Scenes get their users from `joined`, `signed_in` and `join_by_form`, and from people.tests.
-import test_tabs { BrowserTab, open_tab }
+import test_tabs { BrowserTab, css, open_tab }
 import server/scenarios {
-  Checkpoint, Reply, TestClient, anonymous, as_user, becomes_true, checkpoint, last_as_reply,
+  Checkpoint, Reply, TestClient, anonymous, as_user, becomes_true, checkpoint, last_as_reply, wait,
 }
+import ./dealing { start_game }
+import ./lobby { names }
 import ./main { play }
+import ./old_data { play_on_old_data }
 import ./people { invited }
+import ./turns { play_out }
 
 // `Server.FILE.NAME(…)` makes the call that the page would. A client's `send` sends it and returns
 // the result, or fails as it would on the page. `post_call` returns the whole reply.
@@ -79,5 +83,37 @@ test "nobody joins without the code that was mailed to their address" with scena
     refusal = if anyone_may_join { "That code is wrong" } else { "You need an invitation" }
     expect post_join("bo", code).contains(refusal)
     expect anonymous().send(Server.account.sign_in("bo@example.com", "a-password")) fails _
+  })
+}
+
+const confusing = "That name would be confusing in a game. Add a surname or an initial."
+
+test "nobody creates an account as You, or is invited as that" with scenarios, test_tabs {
+  name = each("You", "you", " YOU ")
+  play(() => {
+    (visitor, office) = (open_tab("/", browser: "phone"), signed_in("admin").open_tab("/people"))
+    since = checkpoint()
+    visitor.click("Create an account")
+    visitor.type("Email", "ann@example.com")
+    visitor.type("Name", name)
+    visitor.type("Password", "a-password")
+    visitor.click("Join")
+    expect visitor.is_visible(confusing)
+
+    office.type("Their name", name)
+    office.type("Their email", "bo@example.com")
+    office.click("Invite")
+    expect office.is_visible(confusing)
+
+    wait(1m)
+    expect since.outgoing_calls("MAIL").is_empty() and office.count(css(".list li")) == 1
+  })
+}
+
+test "someone whom an earlier build saved as You can still sign in and play" with scenarios {
+  play_on_old_data(() => {
+    (ann, you) = (signed_in("ann"), signed_in("you"))
+    code = start_game([ann, you])
+    expect names(ann, code) == ["Ann", "You"] and play_out([ann, you], code).is_over
   })
 }
