@@ -1,6 +1,10 @@
-// How the page is given a name that someone chose, for a person or a hotel.
+// The names that people choose, for themselves and for their hotels.
+import unicode
 
-// It isn't a Text, so the page can't put one among other words without printing it.
+// The page calls its reader "You".
+pub fn is_confusing(name: Str) -> Bool { unicode.trim(name).equals_no_case_ascii("you") }
+
+// What the page is sent. It isn't a Text, so it can only be put among other words by printing it.
 pub type Name = distinct Text
 
 // This uses characters and not <bdi>, since a name also goes in titles, toasts and dialogs.

@@ -4,6 +4,7 @@ import server/members
 import server/private_rows { Private }
 import server/saved_state
 import server/store
+import ../share/names { is_confusing }
 import ./fair_play
 import ./hand { Hand }
 import ./hotel { Hotel }
@@ -87,6 +88,10 @@ pub State is saved_state.Stored {
       "only staff can set someone else's name",
       only_own_name or tx.role >= Role.staff.rank(),
     )
+
+    is_clear = names.all_new_values(before.names, name => name, name => not is_confusing(name))
+    kept_names = tx.keeps_rule("nobody is newly named You", is_clear)
+    proved require kept_names
 
     is_hosts_doing = hotels.all_changes(before.hotels, (_, was, now) => match (was, now) {
       (some(earlier), some(later)) => earlier.host_id == later.host_id

@@ -132,6 +132,22 @@ test "only staff can set someone else's name" {
   expect is_allowed("bo", Role.staff.rank(), current => current.names.put("ann", "Ann"))
 }
 
+test "nobody is newly named You, in any capitals and with any spaces around it" (
+  capitals: [Bool; 3],
+  padding: [List<u8>; 2],
+) {
+  spaces = [" ", "\t", "\n", "\u{A0}", "\u{2003}", "\u{3000}"]
+  around = padding.map(picks => picks.map(pick => Text(spaces[Int(pick) % spaces.size])).join(""))
+  word = List.filled_by(3, i => (if capitals[i] { "YOU" } else { "you" })[i]).utf8_lossy()
+  name = around[0].first_chars(40) + word + around[1].first_chars(40)
+  for user in ["ann", "admin"] {
+    expect rule_broken_by(user, Role.admin.rank(), db => db.names.put("ann", name))
+      == "nobody is newly named You"
+  }
+
+  expect is_allowed("ann", db => db.names.put("ann", "{name}Li"))
+}
+
 test "only its one host opens or closes a hotel" {
   user = each("ann", "bo")
   expect is_allowed(user, db => db.hotels.put("savoy", anns_hotel())) == (user == "ann")
