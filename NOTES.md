@@ -54,6 +54,7 @@
 ### Names
 
 - No name, a person's or a hotel's, changes how the text around it reads, on any screen or in the tab's title.
+- Nobody is newly named "You", in any capitals or with any spaces around it, whether they create an account or are invited.
 
 ## Other rules
 

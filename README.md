@@ -8,6 +8,8 @@ When a card leaves a guest of yours next door to one of your unused lucky number
 
 For a player who resigns, a game is finished at that moment, both in "Recent stays" and for the limit of 300 hotels a day. A resignation that was saved before such times were recorded keeps the date that it had at the upgrade: when that game's latest turn began, or when the game ended if it was over. That date doesn't move again.
 
+Nobody can create an account or be invited as "You", in any capitals or with spaces around it, since the page calls its reader that. This has two limits. An account that already has the name keeps it, and goes on working. And look-alikes aren't caught, such as "Y0u", or "You" with a Cyrillic letter or an invisible character in it.
+
 Someone whom the host removes stays out of that hotel, unless the host lets them back in before the deal. That goes by their account, so a second account gets round it.
 
     stet run --watch    # serves it at http://127.0.0.1:8081, and needs Node 22.15 or later
@@ -32,6 +34,7 @@ The proofs are about the server, and the rules that it shares with the page. Wha
 - A robot chooses a card that it holds, and a legal room.
 
 **The saved rules,** which hold for every change, even by code that's added later (src/state.stet)
+- No name is newly saved that the test for "You" refuses. Which names that test refuses is only tested.
 - Only the host closes a hotel, adds or removes someone else, or deals. Anyone else can only take the next free seat for themselves, or give up their own. A hotel is dealt once, and its game begins empty, with a hand for each player.
 - A person whom the host removes is kept out of that hotel, and nobody else is. Nobody who is kept out gets a seat there as a person, by any way in. A new hotel keeps nobody out.
 - Only the host keeps someone out or lets them back in, and only before the deal. Letting someone back in changes no seat.

@@ -2,12 +2,14 @@
 import calls
 import server/backend { Password, Session, User }
 import ../share/joining { anyone_may_join }
-import ../share/names { Name }
+import ../share/names { is_confusing, Name }
 import ./account_mail
 import ./roles { Role }
 import ./state { database, State }
 
-pub type UserName = state.UserName
+// A saved UserName can still be "You", since some accounts took that name before it was refused.
+pub type NewName = state.UserName
+  where not is_confusing(it), "That name would be confusing in a game. Add a surname or an initial."
 
 pub fn name_of(db: State, user_id: Str) -> Text { db.names.get(user_id) else "" }
 
@@ -22,7 +24,7 @@ export query is_admin(user: User) -> Bool { user.role >= Role.admin.rank() }
 // save rows.
 export mutation join(
   edit session: Session,
-  name: UserName,
+  name: NewName,
   email: Text,
   password: Password,
   code: Text?,

@@ -1,4 +1,5 @@
 // Scenes get their users from `joined`, `signed_in` and `join_by_form`, and from people.tests.
+import calls { ExportCall }
 import test_tabs { BrowserTab, css, open_tab }
 import server/scenarios {
   Checkpoint, Reply, TestClient, anonymous, as_user, becomes_true, checkpoint, last_as_reply, wait,
@@ -107,6 +108,26 @@ test "nobody creates an account as You, or is invited as that" with scenarios, t
 
     wait(1m)
     expect since.outgoing_calls("MAIL").is_empty() and office.count(css(".list li")) == 1
+  })
+}
+
+test "a caller without the page is refused that name too, but not a longer one" with scenarios {
+  play(() => {
+    (admin, since) = (signed_in("admin"), checkpoint())
+    for (caller, call) in [
+      (anonymous(), Server.account.join("Ann", "ann@example.com", "a-password", none)),
+      (copy admin, Server.people.invite("Ann", "ann@example.com", :member)),
+    ] {
+      forged = ExportCall<()> { ..call, body: call.body.replace(`"Ann"`, `" yOu "`) }
+      expect caller.send(forged) fails e and e.message == confusing
+    }
+
+    wait(1m)
+    expect since.outgoing_calls("MAIL").is_empty()
+    _ = joined("li", "You Li")
+    admin.send(Server.people.invite("Young", "young@example.com", :member))
+    everyone = admin.send(Server.people.list())
+    expect everyone.map(person => Text(person.name)) == ["Admin", "You Li", "Young"]
   })
 }
 
