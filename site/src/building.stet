@@ -93,6 +93,7 @@ view RoomWindow(number: Int, owner: Seat?, is_lucky: Bool, is_at_risk: Bool, ope
   </div>
 }
 
+// A guest who has left swells toward the middle of the hotel, so as not to widen a phone's page.
 view Figure(guest: Guest, has_left: Bool) {
   live spot = spot_of(guest.room)
 
@@ -102,6 +103,7 @@ view Figure(guest: Guest, has_left: Bool) {
     class.checked-out={has_left}
     style.left="{@spot.x}%"
     style.top="{@spot.y}%"
+    style.transform-origin={if has_left { "{@spot.x}% 50%" } else { "center" }}
   >
     <Token seat={guest.seat}/>
   </div>
