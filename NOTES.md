@@ -83,6 +83,7 @@
 - "Let back in" seats nobody. The person may then take a seat as anyone may.
 - Someone who gives up their own seat can come back, even if the host's Remove arrives just after they left. A robot that was removed can be added again. Neither is listed as removed.
 - Whoever first asks for a rematch hosts it, with the same name, pace and robots. The others choose whether to join. Once it's dealt or closed, the next to ask hosts another, even if they were removed from it. Until then, someone who was removed from it is refused, and no hotel is opened.
+- Back in "How to play" goes to the hotel in its address if that has the exact form of a code, and otherwise to the first screen.
 - Nobody can be in more than 20 unfinished hotels at once, or take a seat while those and the ones that they finished in the last 24 hours come to 300.
 - For a player who resigns, a game is finished at that moment, both for that limit and for "Recent stays". For the others it's finished when it ends.
 - Finished games are kept for good. The first screen shows a player's last 20 finished games, and a logbook its last 40 entries.

@@ -18,10 +18,14 @@ pub fn spaced(code: Str) -> Text {
   code.bytes.chunks(5).map(group => group.utf8_lossy()).join(" ")
 }
 
+pub fn is_code(text: Str) -> Bool {
+  text.size == length and text.bytes.all(byte => alphabet.has(byte))
+}
+
 // Forgives spaces, hyphens and small letters.
 pub fn from_typed(typed: Str) -> Text? {
   code = typed.replace(" ", "").replace("-", "").upper_ascii()
-  if code.size == length and code.bytes.all(byte => alphabet.has(byte)) { code } else { none }
+  if is_code(code) { code } else { none }
 }
 
 expect spaced("ABCDE23456") == "ABCDE 23456"

@@ -33,9 +33,11 @@ test "whatever is in the address, Back leads to the first screen or to a hotel w
 
   tried += [" ABCDE23456", "ABCDE-23456", "ABCDE23456/", "abcde23456"]
 
+  // Each visit loads the page, so they're shared among several runs.
+  batch = tried.chunks(tried.size.ceil_div(8)).list()[each(0..8)]
   play(() => {
     tab = open_tab("/rules")
-    for hotel in tried {
+    for hotel in batch {
       is_code = hotel.size == 10
         and hotel.bytes.all(byte => { byte is '2'..='9' | 'A'..='Z' and byte is not 'I' | 'O' })
 

@@ -1,19 +1,24 @@
 // How to play, which a visitor can read too.
 import icons { Icon }
 import router
+import ../../share/codes
 import ../../share/house_rules { highest_lucky, lowest_lucky, max_players, max_turns, min_players }
 import ./layout { Layout, TopBar }
 import ./notebook_view { Stamp }
 import ./practice { PracticeHotel }
 
-// `hotel` is the code of the one that the reader came from.
+// `hotel` is the code of the one that the reader came from, unless they wrote the address by hand.
 view RulesScreen(hotel: Text? = none) at "/rules" in Layout {
   <title>"How to play"</title>
   <TopBar>
     <button
       class="ghost small"
       on.click={
-        if hotel is some(code) { router.return_to("/hotels/{code}") } else { router.return_to("/") }
+        if hotel is some(code) and codes.is_code(code) {
+          router.return_to("/hotels/{code}")
+        } else {
+          router.return_to("/")
+        }
       }
     >
       <Icon name={icons.arrow_left}/>
