@@ -2,7 +2,7 @@
 
 ## Open questions about the spec
 
-- **Should a player be told of anyone's near misses but their own?** The ticket doesn't say who reads them. A rival's line would name an unused lucky number, and even a rival's count would show which turn left a guest next door to one. Rule 7 forbids that, so each player gets only their own lines and their own count, even once the game is over.
+None.
 
 ## Rules that must always hold
 

@@ -12,6 +12,8 @@ Nobody can create an account or be invited as "You", in any capitals or with spa
 
 Someone whom the host removes stays out of that hotel, unless the host lets them back in before the deal. That goes by their account, so a second account gets round it.
 
+Whoever first asks for a rematch hosts it, and nobody takes it over from them. If they go away, the others can open a new hotel.
+
     stet run --watch    # serves it at http://127.0.0.1:8081, and needs Node 22.15 or later
     stet prove --thorough && stet test --thorough --scripts
 
@@ -34,7 +36,7 @@ The proofs are about the server, and the rules that it shares with the page. Wha
 - A robot chooses a card that it holds, and a legal room.
 
 **The saved rules,** which hold for every change, even by code that's added later (src/state.stet)
-- No name is newly saved that the test for "You" refuses. Which names that test refuses is only tested.
+- Every person's name that's newly saved has passed the check for "You". Which spellings that check catches is only tested.
 - Only the host closes a hotel, adds or removes someone else, or deals. Anyone else can only take the next free seat for themselves, or give up their own. A hotel is dealt once, and its game begins empty, with a hand for each player.
 - A person whom the host removes is kept out of that hotel, and nobody else is. Nobody who is kept out gets a seat there as a person, by any way in. A new hotel keeps nobody out.
 - Only the host keeps someone out or lets them back in, and only before the deal. Letting someone back in changes no seat.
@@ -98,19 +100,21 @@ The proofs are about the server, and the rules that it shares with the page. Wha
 - The list of one's hotels, the time that a player is told they have left, and which logbook entries are sent.
 - That over a whole game and its routes, a rival can't tell what a player was dealt, and that someone without a seat can't follow it.
 - That no request panics. Races, lost replies, crashes and restarts.
+- That no name turns the text around it. Names and screens are checked against a small model of Unicode's rules for direction, and one sentence is measured in Chromium.
+- That a store which an earlier build saved still opens and plays.
 - Accounts, and everything on the page.
 
 test/longest_game.py also plays 1,000 turns on the built server, and compares each room, notebook and near miss with Python's own.
 
 ## Where things are
 
-- share/ has the cards, the rooms and the risks, which the server and the page both use.
+- share/ has the cards, the rooms and the risks, which the server and the page both use. share/names.stet says how a name is shown.
 - src/game.stet has the rules of play, src/state.stet what's saved, src/fair_play.stet how a saved game may change, and src/access.stet who may do what. src/notebooks.stet works out the notebooks, and src/near_misses.stet the near misses. Both follow guests with src/stays.stet.
 - site/src/ is the page, which starts in app.stet.
 
 The page uses Stet's look, icons, avatars, dialogs, toasts and tooltips. It leaves out extra/data_table, since the players, the scores and the logbook are short lists whose order is fixed, and extra/zoomable, since the whole hotel fits a phone.
 
-Staff can invite members and disable them. Admins also give roles, and can demote or disable each other.
+Staff can invite members and disable them. Admins also give roles, and can demote or disable each other. An invitation that has expired holds its address, so nobody can join with that until staff send it again or withdraw it.
 
 ## Putting it online
 Stet's pages are experimental, and `stet doc KNOWN.pages` lists their known bugs.
