@@ -48,6 +48,10 @@ Deal is backend.Change {
       else fail calls.invalid("You need at least one other player.")
 
     for seat, player in hotel.players {
+      invariant every earlier in 0..seat {
+        hand_of(db, @code, hotel.players[earlier].id) == @hands.get(earlier)
+      }
+
       db.hands.insert((@code, player.id), Private(player.id, @hands[seat]))
     }
 
