@@ -1,13 +1,13 @@
 import tasks
 import test_tabs { css }
 import server/scenarios { becomes_true, wait }
-import ./account { joined }
 import ./dealing { game_seen_by, start_game }
+import ./hotels
+import ./lobby
 import ./main { play }
 import ./robots { start_with_robots }
 import ./turns { Duel, plain_move, start_duel }
-import ./hotels
-import ./lobby
+import ./helpers/accounts { joined }
 
 with scenarios
 

@@ -2,16 +2,16 @@ import server/access_test { Customer }
 import server/request_search
 import server/scenarios { TestClient, anonymous, wait }
 import server/two_worlds
-import ./account { joined, signed_in }
+import ./absence
 import ./dealing { game_seen_by, start_game }
-import ./lobby { gather, seen_by }
+import ./lobby
 import ./main { play }
-import ./people { invited }
+import ./people
 import ./rematch
-import ./removal { remove }
 import ./stacked_deal { hand_with, play_with_hands }
 import ./turns { Duel, plain_move, start_duel }
-import ./absence
+import ./helpers/accounts { invited, joined, signed_in }
+import ./helpers/lobbies { gather, remove, seen_by }
 
 // This fails if a user can see or change what's another's, or use what's only for staff. It finds
 // each export by itself.

@@ -3,10 +3,11 @@ import test_tabs { css }
 import server/scenarios { TestClient, becomes_true }
 import ../share/cards { Card }
 import ../share/house_rules { CheckInRoom, LuckyNumber }
-import ./account { joined }
 import ./dealing { start_game }
 import ./stacked_deal { hand_with, play_with_hands }
 import ./turns
+import ./helpers/accounts { joined }
+import ./helpers/pages { in_words }
 
 with scenarios, test_tabs
 
@@ -71,15 +72,6 @@ fn play_until_double(counts: [Checkouts; 4], scene: fn([TestClient], Str)) {
 
     scene(players, code)
   })
-}
-
-pub fn in_words(items: [Text]) -> Text {
-  match items {
-    [a] => a
-    [a, b] => "{a} and {b}"
-    [a, b, c] => "{a}, {b} and {c}"
-    else => panic("nothing here lists that many")
-  }
 }
 
 // Reads Bo's page before and after the Double.

@@ -1,8 +1,8 @@
 import server/scenarios { TestClient }
-import ./account { joined }
 import ./hotel_view { GameView }
-import ./lobby { gather, seen_by }
 import ./main { play }
+import ./helpers/accounts { joined }
+import ./helpers/lobbies { gather, seen_by }
 
 with scenarios
 

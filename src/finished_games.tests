@@ -2,13 +2,13 @@
 import test_tabs { css }
 import server/scenarios { TestClient, kill, start, wait }
 import ./absence
-import ./account { joined, signed_in }
 import ./dealing { game_seen_by, start_game }
 import ./hotels
-import ./lobby { gather }
 import ./old_data { play_on_old_data, slow_game }
 import ./stacked_deal { hand_with, play_with_hands }
 import ./turns { plain_move }
+import ./helpers/accounts { joined, signed_in }
+import ./helpers/lobbies { gather }
 
 with scenarios
 

@@ -4,12 +4,12 @@ import server/scenarios { becomes_true, kill, start, wait }
 import ../share/guests { move_all, vacancies }
 import ../share/rooms
 import ./absence
-import ./account { joined }
 import ./dealing { game_seen_by, start_game }
-import ./lobby { gather }
 import ./main { play }
 import ./stacked_deal { hand_with, play_with_hands }
 import ./turns { Duel, plain_move, play_out, start_duel }
+import ./helpers/accounts { joined }
+import ./helpers/lobbies { gather }
 
 with scenarios, test_tabs
 

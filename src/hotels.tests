@@ -1,13 +1,14 @@
 import test_tabs { css, open_tab }
 import server/scenarios { anonymous, kill, start, wait }
-import ./account { join_by_form, joined }
 import ./absence
 import ./dealing { game_seen_by, start_game }
-import ./lobby { gather }
+import ./lobby
 import ./main { play }
 import ./rematch
 import ./robots { start_with_robots }
 import ./turns { Duel, play_out, start_duel }
+import ./helpers/accounts { join_by_form, joined }
+import ./helpers/lobbies { gather }
 
 with scenarios
 

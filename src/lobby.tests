@@ -1,27 +1,12 @@
 import tasks
 import test_tabs { css, open_tab }
-import server/scenarios { TestClient, becomes_true, wait }
-import ./account { join_by_form, joined }
-import ./hotel_view { HotelView }
+import server/scenarios { becomes_true, wait }
 import ./hotels
 import ./main { play }
+import ./helpers/accounts { join_by_form, joined }
+import ./helpers/lobbies { gather, names, seen_by }
 
 with scenarios
-
-// The first of these opens a hotel, and the rest take seats in order. Returns its code.
-pub fn gather(people: [TestClient], name: Str = "The Ritz") -> Text {
-  code = people[0].send(Server.hotels.open(name, :brisk))
-  for friend in people[1..] { friend.send(Server.lobby.join(code)) }
-  code
-}
-
-pub fn seen_by(person: TestClient, code: Str) -> HotelView {
-  person.send(Server.hotel_view.get(code))
-}
-
-pub fn names(person: TestClient, code: Str) -> List<Text> {
-  seen_by(person, code).players.map(player => Text(player.name))
-}
 
 test "joining twice takes one seat, and leaving gives it up" {
   play(() => {

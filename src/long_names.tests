@@ -2,13 +2,14 @@
 import test_tabs { BrowserTab, css }
 import server/scenarios { becomes_true, wait }
 import ./absence
-import ./account { joined, signed_in }
 import ./dealing { start_game }
-import ./lobby { gather, seen_by }
+import ./lobby
 import ./main { play }
 import ./rematch
 import ./stacked_deal { hand_with, play_with_hands }
 import ./turns
+import ./helpers/accounts { joined, signed_in }
+import ./helpers/lobbies { gather, seen_by }
 
 with scenarios, test_tabs
 

@@ -2,14 +2,15 @@
 import test_tabs { BrowserTab, css }
 import server/scenarios { TestClient, becomes_true, wait }
 import ../share/names { keeps_direction }
-import ./account { joined, signed_in }
 import ./dealing { start_game }
 import ./hotels
-import ./lobby { gather, seen_by }
+import ./lobby
 import ./old_data { play_on_old_data }
 import ./rematch
 import ./sample_games { close_game, close_hands, Party }
 import ./stacked_deal { play_with_hands }
+import ./helpers/accounts { joined, signed_in }
+import ./helpers/lobbies { gather, seen_by }
 
 with scenarios, test_tabs
 

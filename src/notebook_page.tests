@@ -6,15 +6,12 @@ import ./main { play }
 import ./sample_games {
   duel_hands, duel_opening, duel_sequel, play_after, trio_hands, trio_opening,
 }
+import ./helpers/pages { room_name }
 
 with scenarios, test_tabs
 
-pub fn marked(tab: BrowserTab, mark: Str) -> List<Text> {
+fn marked(tab: BrowserTab, mark: Str) -> List<Text> {
   tab.texts(css(".window[data-mark={mark}]")).sorted()
-}
-
-pub fn room_name(tab: BrowserTab, number: Int) -> Text {
-  tab.name_of(css(".window", text: "{number}"))
 }
 
 test "choosing a player marks their notebook on anyone's page, and again clears it" {

@@ -3,13 +3,13 @@ import ../share/cards { Card }
 import ../share/house_rules { CheckInRoom }
 import ../share/notebook { Mark }
 import ./absence
-import ./account { joined }
 import ./dealing { game_seen_by }
 import ./game { Move }
 import ./hotel_view
 import ./sample_games {
   duel_hands, duel_opening, duel_sequel, Party, play_after, trio_hands, trio_opening,
 }
+import ./helpers/accounts { joined }
 
 fn marked(notebook: Notebook, mark: Mark) -> List<Int> {
   List.filled_by(70, room => room).filter(room => notebook.mark(room) == mark)

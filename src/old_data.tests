@@ -5,11 +5,11 @@
 // - "Slow game", which was dealt to Bo, Ann and Cy, and is still waiting for Bo.
 // - "After", which Cy ended by resigning to Ann. She then resigned from "Slow game".
 import server/scenarios { TestClient, move_clock, start }
-import ./account { signed_in }
 import ./dealing { game_seen_by }
 import ./hotels
 import ./main
 import ./turns { play_out }
+import ./helpers/accounts { signed_in }
 
 const journal: [u8] = embed "old_data.journal"
 

@@ -2,11 +2,11 @@ import tasks
 import test_tabs { css }
 import server/scenarios { becomes_true, wait }
 import ./absence
-import ./account { joined }
-import ./lobby { seen_by }
 import ./main { play }
 import ./robots { start_with_robots }
 import ./turns { Duel, play_out, start_duel }
+import ./helpers/accounts { joined }
+import ./helpers/lobbies { seen_by }
 
 with scenarios
 

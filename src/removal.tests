@@ -4,26 +4,19 @@ import test_tabs { css }
 import server/saved_state
 import server/scenarios { TestClient, becomes_true, kill, start, wait }
 import ./absence
-import ./account { joined }
 import ./dealing { start_game }
 import ./hotel { Hotel, Player }
-import ./lobby { gather, names, seen_by }
+import ./hotels
+import ./lobby
 import ./main { play }
 import ./rematch
 import ./state { State }
-import ./hotels
+import ./helpers/accounts { joined }
+import ./helpers/lobbies { gather, names, remove, seen_by }
 
 with scenarios
 
 const refusal = "The host removed you from this hotel."
-
-// Returns the id of the player who is removed.
-pub fn remove(host: TestClient, code: Str, name: Str) -> Text {
-  players = seen_by(host, code).players
-  player = players.first_where(it => Str(it.name) == name) else panic("they have a seat")
-  host.send(Server.lobby.remove(code, player.id))
-  player.id
-}
 
 fn finished_game(people: [TestClient]) -> Text {
   code = start_game(people)

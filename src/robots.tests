@@ -1,15 +1,16 @@
 import test_tabs { css }
 import server/private_rows { Private }
 import server/scenarios { TestClient, becomes_true, kill, start, wait }
-import ./account { joined }
 import ./dealing { game_seen_by }
 import ./hand { Hand }
 import ./hotel { Hotel }
-import ./lobby { gather, seen_by }
+import ./lobby
 import ./main { play }
 import ./notebooks { Recorded }
 import ./sample_games { duel_hands, duel_opening, duel_sequel }
 import ./turns { plain_move }
+import ./helpers/accounts { joined }
+import ./helpers/lobbies { gather, seen_by }
 
 with scenarios
 

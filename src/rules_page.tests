@@ -1,8 +1,8 @@
 // "How to play" goes back to the hotel that's named in its address, which anyone can write.
 import test_tabs { BrowserTab, open_tab }
 import server/scenarios
-import ./account { joined }
 import ./main { play }
+import ./helpers/accounts { joined }
 
 with scenarios, test_tabs
 

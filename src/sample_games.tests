@@ -4,11 +4,11 @@ import server/scenarios { TestClient, wait }
 import ../share/cards { Card }
 import ../share/house_rules { CheckInRoom, LuckyNumber }
 import ./absence
-import ./account { joined }
 import ./dealing { game_seen_by, start_game }
 import ./hand { Hand }
 import ./stacked_deal { hand_with, play_with_hands }
 import ./turns
+import ./helpers/accounts { joined }
 
 pub type Turns = List<(Card, CheckInRoom)>
 

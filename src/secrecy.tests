@@ -4,11 +4,12 @@ import server/two_worlds
 import ../share/cards { Card }
 import ../share/house_rules { CheckInRoom }
 import ./absence
-import ./account { joined }
 import ./dealing { game_seen_by }
-import ./lobby { gather }
+import ./lobby
 import ./rematch
 import ./stacked_deal { hand_with, play_with_hands, restack }
+import ./helpers/accounts { joined }
+import ./helpers/lobbies { gather }
 
 test "a rival can't tell a player's unused lucky numbers or unplayed cards" with scenarios {
   set_time_limit(5m)

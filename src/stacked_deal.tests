@@ -4,10 +4,10 @@ import json { Json }
 import server/scenarios { start }
 import ../share/cards { Card }
 import ../share/house_rules { highest_lucky, lowest_lucky, LuckyNumber, max_players }
-import ./account { joined }
 import ./dealing { game_seen_by, start_game }
 import ./hand { Hand }
 import ./main
+import ./helpers/accounts { joined }
 
 // Like `main.play`, but every deal gives these hands in order of seat, and the host goes first.
 pub fn play_with_hands(hands: [Hand], scene: fn()) {

@@ -3,13 +3,13 @@ import tasks
 import test_tabs { BrowserTab, css }
 import server/scenarios { TestClient, becomes_true, kill, start, wait }
 import ../share/guests { move_all, vacancies }
-import ./account { joined }
-import ./checkouts { in_words }
 import ./dealing { game_seen_by, start_game }
 import ./hotel_view { GameView }
-import ./lobby { gather }
 import ./main
 import ./stacked_deal { hand_with, play_with_hands }
+import ./helpers/accounts { joined }
+import ./helpers/lobbies { gather }
+import ./helpers/pages { in_words }
 
 with scenarios
 
