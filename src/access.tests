@@ -8,10 +8,10 @@ import ./lobby
 import ./main { play }
 import ./people
 import ./rematch
-import ./stacked_deal { hand_with, play_with_hands }
 import ./turns { Duel, plain_move, start_duel }
 import ./helpers/accounts { invited, joined, signed_in }
 import ./helpers/lobbies { gather, remove, seen_by }
+import ./helpers/stacked_deal { hand_with, play_with_hands }
 
 // This fails if a user can see or change what's another's, or use what's only for staff. It finds
 // each export by itself.

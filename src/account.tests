@@ -3,11 +3,11 @@ import test_tabs { css, open_tab }
 import server/scenarios { anonymous, checkpoint, wait }
 import ./dealing { start_game }
 import ./main { play }
-import ./old_data { play_on_old_data }
 import ./people
 import ./turns { play_out }
 import ./helpers/accounts { joined, mailed_code, post_join, sign_in_by_form, signed_in }
 import ./helpers/lobbies { names }
+import ./helpers/old_store { play_on_old_data }
 
 test "signing in takes the right password, which its owner can change" with scenarios, test_tabs {
   play(() => {

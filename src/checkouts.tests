@@ -4,10 +4,10 @@ import server/scenarios { TestClient, becomes_true }
 import ../share/cards { Card }
 import ../share/house_rules { CheckInRoom, LuckyNumber }
 import ./dealing { start_game }
-import ./stacked_deal { hand_with, play_with_hands }
 import ./turns
 import ./helpers/accounts { joined }
 import ./helpers/pages { in_words }
+import ./helpers/stacked_deal { hand_with, play_with_hands }
 
 with scenarios, test_tabs
 

@@ -1,8 +1,10 @@
 import server/scenarios { TestClient }
+import ../share/cards { Card }
 import ./hotel_view { GameView }
 import ./main { play }
 import ./helpers/accounts { joined }
 import ./helpers/lobbies { gather, seen_by }
+import ./helpers/stacked_deal { play_with_hands }
 
 with scenarios
 
@@ -57,5 +59,21 @@ test "any seat may go first" {
     people = ["ann", "bo", "cy"].map(name => joined(name))
     first_seats = List.filled_by(20, _ => game_seen_by(people[0], start_game(people)).current)
     expect Set.of(first_seats).size == 3
+  })
+}
+
+test "each seat gets the hand that was drawn for it" {
+  hands = [
+    Hand { lucky: [21, 34, 50], deck: Card.all },
+    Hand { lucky: [22, 23, 34], deck: Card.all.reversed() },
+  ]
+  play_with_hands(hands, () => {
+    people = [joined("ann"), joined("bo")]
+    code = start_game(people)
+    for seat, person in people {
+      game = game_seen_by(person, code)
+      expect game.my_lucky == hands[seat].lucky and game.my_cards == hands[seat].deck[..3]
+      expect game.current == 0
+    }
   })
 }

@@ -4,11 +4,11 @@ import server/scenarios { TestClient, kill, start, wait }
 import ./absence
 import ./dealing { game_seen_by, start_game }
 import ./hotels
-import ./old_data { play_on_old_data, slow_game }
-import ./stacked_deal { hand_with, play_with_hands }
 import ./turns { plain_move }
 import ./helpers/accounts { joined, signed_in }
 import ./helpers/lobbies { gather }
+import ./helpers/old_store { play_on_old_data, slow_game }
+import ./helpers/stacked_deal { hand_with, play_with_hands }
 
 with scenarios
 

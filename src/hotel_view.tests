@@ -6,10 +6,10 @@ import ../share/rooms
 import ./absence
 import ./dealing { game_seen_by, start_game }
 import ./main { play }
-import ./stacked_deal { hand_with, play_with_hands }
 import ./turns { Duel, plain_move, play_out, start_duel }
 import ./helpers/accounts { joined }
 import ./helpers/lobbies { gather }
+import ./helpers/stacked_deal { hand_with, play_with_hands }
 
 with scenarios, test_tabs
 

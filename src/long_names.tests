@@ -6,10 +6,10 @@ import ./dealing { start_game }
 import ./lobby
 import ./main { play }
 import ./rematch
-import ./stacked_deal { hand_with, play_with_hands }
 import ./turns
 import ./helpers/accounts { joined, signed_in }
 import ./helpers/lobbies { gather, seen_by }
+import ./helpers/stacked_deal { hand_with, play_with_hands }
 
 with scenarios, test_tabs
 

@@ -5,12 +5,12 @@ import ../share/names { keeps_direction }
 import ./dealing { start_game }
 import ./hotels
 import ./lobby
-import ./old_data { play_on_old_data }
 import ./rematch
-import ./sample_games { close_game, close_hands, Party }
-import ./stacked_deal { play_with_hands }
 import ./helpers/accounts { joined, signed_in }
 import ./helpers/lobbies { gather, seen_by }
+import ./helpers/old_store { play_on_old_data }
+import ./helpers/sample_games { Party, close_game, close_hands }
+import ./helpers/stacked_deal { play_with_hands }
 
 with scenarios, test_tabs
 

@@ -5,10 +5,10 @@ import ./absence
 import ./dealing { game_seen_by, start_game }
 import ./hotel_view { GameView }
 import ./main { play }
-import ./sample_games {
-  close_game, close_hands, Party, play_after, top_floor_hands, top_floor_opening,
+import ./helpers/sample_games {
+  Party, close_game, close_hands, play_after, top_floor_hands, top_floor_opening,
 }
-import ./stacked_deal { restack }
+import ./helpers/stacked_deal { restack }
 
 with scenarios, test_tabs
 

@@ -5,8 +5,8 @@ import ./absence
 import ./dealing { game_seen_by }
 import ./game { Game, Move }
 import ./notebooks { Recorded }
-import ./sample_games {
-  close_game, close_hands, Party, play_after, top_floor_hands, top_floor_opening,
+import ./helpers/sample_games {
+  Party, close_game, close_hands, play_after, top_floor_hands, top_floor_opening,
 }
 
 fn sent_to(party: Party, seat: Seat) -> List<NearMiss> {

@@ -3,10 +3,10 @@ import test_tabs { BrowserTab, css, open_tab }
 import server/scenarios { becomes_true }
 import ./absence
 import ./main { play }
-import ./sample_games {
+import ./helpers/pages { room_name }
+import ./helpers/sample_games {
   duel_hands, duel_opening, duel_sequel, play_after, trio_hands, trio_opening,
 }
-import ./helpers/pages { room_name }
 
 with scenarios, test_tabs
 

@@ -6,10 +6,10 @@ import ./absence
 import ./dealing { game_seen_by }
 import ./game { Move }
 import ./hotel_view
-import ./sample_games {
-  duel_hands, duel_opening, duel_sequel, Party, play_after, trio_hands, trio_opening,
-}
 import ./helpers/accounts { joined }
+import ./helpers/sample_games {
+  Party, duel_hands, duel_opening, duel_sequel, play_after, trio_hands, trio_opening,
+}
 
 fn marked(notebook: Notebook, mark: Mark) -> List<Int> {
   List.filled_by(70, room => room).filter(room => notebook.mark(room) == mark)

@@ -1,30 +1,9 @@
-// old_data.journal is the store that a scene left on the build at 9c58606. It has Ann, Bo, Cy,
-// "You", and Mal, whose name ends in U+202E. These games were played in it, a minute apart:
-// - "The Ritz", in which Mal beat Bo by `sample_games.close_game`.
-// - "Before", which Ann ended by resigning to Cy.
-// - "Slow game", which was dealt to Bo, Ann and Cy, and is still waiting for Bo.
-// - "After", which Cy ended by resigning to Ann. She then resigned from "Slow game".
-import server/scenarios { TestClient, move_clock, start }
+// What an earlier build saved still opens and plays.
+import server/scenarios
 import ./dealing { game_seen_by }
-import ./hotels
-import ./main
 import ./turns { play_out }
 import ./helpers/accounts { signed_in }
-
-const journal: [u8] = embed "old_data.journal"
-
-// Like `main.play`, but the server starts on that store, three days after it was saved. Every scene
-// uses the same idempotency keys, so the ones that it holds have to have expired.
-pub fn play_on_old_data(scene: fn()) {
-  files = [("data/state.0", journal)]
-  scenarios.run(main.main, autostart: false, settings: main.scene_settings(), files: files, () => {
-    move_clock(72h)
-    start([])
-    scene()
-  })
-}
-
-pub fn slow_game(bo: TestClient) -> Text { copy bo.send(Server.hotels.mine()).current[0].code }
+import ./helpers/old_store { play_on_old_data, slow_game }
 
 test "a game that an earlier build saved can be played to its end" with scenarios {
   play_on_old_data(() => {

@@ -4,8 +4,8 @@ import server/scenarios { becomes_true, wait }
 import ../share/cards { Card }
 import ../share/house_rules { LuckyNumber }
 import ../share/rooms
-import ./sample_games { play_after, Turns }
-import ./stacked_deal { hand_with }
+import ./helpers/sample_games { play_after, Turns }
+import ./helpers/stacked_deal { hand_with }
 
 with scenarios, test_tabs
 

@@ -1,8 +1,8 @@
 // How the hotel shows a card that hasn't been played yet.
 import test_tabs { css }
 import server/scenarios
-import ./sample_games { duel_hands, duel_opening, play_after }
-import ./stacked_deal { hand_with }
+import ./helpers/sample_games { duel_hands, duel_opening, play_after }
+import ./helpers/stacked_deal { hand_with }
 
 with scenarios, test_tabs
 

@@ -6,11 +6,11 @@ import ../share/house_rules { CheckInRoom, LuckyNumber }
 import ./absence
 import ./dealing { game_seen_by }
 import ./hotel_view { GameView }
-import ./sample_games {
+import ./helpers/pages { room_name }
+import ./helpers/sample_games {
   duel_hands, duel_opening, duel_sequel, play_after, trio_hands, trio_opening,
 }
-import ./stacked_deal { hand_with }
-import ./helpers/pages { room_name }
+import ./helpers/stacked_deal { hand_with }
 
 with scenarios, test_tabs
 

@@ -7,10 +7,10 @@ import ./hotel { Hotel }
 import ./lobby
 import ./main { play }
 import ./notebooks { Recorded }
-import ./sample_games { duel_hands, duel_opening, duel_sequel }
 import ./turns { plain_move }
 import ./helpers/accounts { joined }
 import ./helpers/lobbies { gather, seen_by }
+import ./helpers/sample_games { duel_hands, duel_opening, duel_sequel }
 
 with scenarios
 

@@ -7,9 +7,9 @@ import ./absence
 import ./dealing { game_seen_by }
 import ./lobby
 import ./rematch
-import ./stacked_deal { hand_with, play_with_hands, restack }
 import ./helpers/accounts { joined }
 import ./helpers/lobbies { gather }
+import ./helpers/stacked_deal { hand_with, play_with_hands, restack }
 
 test "a rival can't tell a player's unused lucky numbers or unplayed cards" with scenarios {
   set_time_limit(5m)

@@ -1,7 +1,9 @@
 import ./game { game_with, with_guests }
 import ./hand { Hand, random_hand }
 import ./notebooks { Recorded }
-import ./sample_games { duel_hands, duel_opening, duel_sequel, trio_hands, trio_opening, Turns }
+import ./helpers/sample_games {
+  duel_hands, duel_opening, duel_sequel, trio_hands, trio_opening, Turns,
+}
 
 fn blank_notebooks() -> List<Notebook> { notebooks.of_game(game_with([]), []) }
 

@@ -6,10 +6,10 @@ import ../share/guests { move_all, vacancies }
 import ./dealing { game_seen_by, start_game }
 import ./hotel_view { GameView }
 import ./main
-import ./stacked_deal { hand_with, play_with_hands }
 import ./helpers/accounts { joined }
 import ./helpers/lobbies { gather }
 import ./helpers/pages { in_words }
+import ./helpers/stacked_deal { hand_with, play_with_hands }
 
 with scenarios
 

@@ -2,12 +2,10 @@
 // listed in the setting DRAWS in place of random ones.
 import json { Json }
 import server/scenarios { start }
-import ../share/cards { Card }
-import ../share/house_rules { highest_lucky, lowest_lucky, LuckyNumber, max_players }
-import ./dealing { game_seen_by, start_game }
-import ./hand { Hand }
-import ./main
-import ./helpers/accounts { joined }
+import ../../share/cards { Card }
+import ../../share/house_rules { highest_lucky, lowest_lucky, LuckyNumber, max_players }
+import ../hand { Hand }
+import ../main
 
 // Like `main.play`, but every deal gives these hands in order of seat, and the host goes first.
 pub fn play_with_hands(hands: [Hand], scene: fn()) {
@@ -60,21 +58,5 @@ fn shuffle_into(order: [Int]) -> List<Draw> {
   List.filled_by(order.size, item => Draw {
     choices: item + 1,
     answer: order.filter(other => other <= item).find(item) else panic("every item is listed"),
-  })
-}
-
-test "each seat gets the hand that was drawn for it" with scenarios {
-  hands = [
-    Hand { lucky: [21, 34, 50], deck: Card.all },
-    Hand { lucky: [22, 23, 34], deck: Card.all.reversed() },
-  ]
-  play_with_hands(hands, () => {
-    people = [joined("ann"), joined("bo")]
-    code = start_game(people)
-    for seat, person in people {
-      game = game_seen_by(person, code)
-      expect game.my_lucky == hands[seat].lucky and game.my_cards == hands[seat].deck[..3]
-      expect game.current == 0
-    }
   })
 }

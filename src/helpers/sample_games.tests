@@ -1,14 +1,14 @@
 // Short games, whose notebooks, risks and near misses were worked out by hand.
 import test_tabs { BrowserTab }
 import server/scenarios { TestClient, wait }
-import ../share/cards { Card }
-import ../share/house_rules { CheckInRoom, LuckyNumber }
-import ./absence
-import ./dealing { game_seen_by, start_game }
-import ./hand { Hand }
+import ../../share/cards { Card }
+import ../../share/house_rules { CheckInRoom, LuckyNumber }
+import ../absence
+import ../dealing { game_seen_by, start_game }
+import ../hand { Hand }
+import ../turns
+import ./accounts { joined }
 import ./stacked_deal { hand_with, play_with_hands }
-import ./turns
-import ./helpers/accounts { joined }
 
 pub type Turns = List<(Card, CheckInRoom)>
 
