@@ -1,16 +1,16 @@
 import server/access_test { Customer }
 import server/request_search
-import server/scenarios { TestClient, anonymous, wait }
+import server/scenarios { TestClient, anonymous }
 import server/two_worlds
 import ./absence
-import ./dealing { game_seen_by, start_game }
 import ./lobby
 import ./main { play }
 import ./people
 import ./rematch
-import ./turns { Duel, plain_move, start_duel }
+import ./turns
 import ./helpers/accounts { invited, joined, signed_in }
 import ./helpers/lobbies { gather, remove, seen_by }
+import ./helpers/party { start_duel, start_game }
 import ./helpers/stacked_deal { hand_with, play_with_hands }
 
 // This fails if a user can see or change what's another's, or use what's only for staff. It finds
@@ -54,20 +54,21 @@ test "only staff can tell what a member's email address is" with scenarios {
 test "neither an admin nor someone with the code can follow a game" with scenarios {
   set_time_limit(5m)
   two_worlds.run(play, worlds => {
-    Duel { code, first, second } = start_duel()
-    card = game_seen_by(first, code).my_cards[0]
+    party = start_duel()
+    (first, second) = party.next_to_play()
+    card = party.game(first).my_cards[0]
     outsiders = [joined("mal"), signed_in("admin"), anonymous()]
     _ = worlds.secretly_either(
-      owner: second,
+      owner: party.players[second],
       outsiders: outsiders,
-      () => first.post_call(Server.turns.play(code, 1, card, 3)),
-      () => first.post_call(Server.absence.resign(code)),
+      () => party.players[first].post_call(Server.turns.play(party.code, 1, card, 3)),
+      () => party.players[first].post_call(Server.absence.resign(party.code)),
     )
 
     for outsider in outsiders {
-      _ = outsider.post_call(Server.turns.play(code, 2, card, 3))
-      _ = outsider.post_call(Server.absence.skip(code, 2))
-      _ = outsider.post_call(Server.lobby.leave(code))
+      _ = outsider.post_call(Server.turns.play(party.code, 2, card, 3))
+      _ = outsider.post_call(Server.absence.skip(party.code, 2))
+      _ = outsider.post_call(Server.lobby.leave(party.code))
     }
   })
 }
@@ -127,11 +128,9 @@ fn use_a_lobby(host: TestClient, friend: TestClient, name: Str) {
 }
 
 fn play_a_short_game(host: TestClient, friend: TestClient, name: Str) {
-  code = start_game([host, friend], name)
-  first = if game_seen_by(host, code).current == 0 { host } else { friend }
-  first.send(plain_move(first, code))
-  wait(2m)
-  first.send(Server.absence.skip(code, 2))
-  friend.send(Server.absence.resign(code))
-  _ = host.send(Server.rematch.play_again(code))
+  party = start_game([host, friend], name)
+  party.play_plainly(party.game().current)
+  party.skip(1)
+  party.resign(1)
+  _ = host.send(Server.rematch.play_again(party.code))
 }

@@ -1,13 +1,12 @@
 import calls { ExportCall }
 import test_tabs { css, open_tab }
 import server/scenarios { anonymous, checkpoint, wait }
-import ./dealing { start_game }
 import ./main { play }
 import ./people
-import ./turns { play_out }
 import ./helpers/accounts { joined, mailed_code, post_join, sign_in_by_form, signed_in }
 import ./helpers/lobbies { names }
 import ./helpers/old_store { play_on_old_data }
+import ./helpers/party { start_game }
 
 test "signing in takes the right password, which its owner can change" with scenarios, test_tabs {
   play(() => {
@@ -81,7 +80,7 @@ test "a caller without the page is refused that name too, but not a longer one" 
 test "someone whom an earlier build saved as You can still sign in and play" with scenarios {
   play_on_old_data(() => {
     (ann, you) = (signed_in("ann"), signed_in("you"))
-    code = start_game([ann, you])
-    expect names(ann, code) == ["Ann", "You"] and play_out([ann, you], code).is_over
+    party = start_game([ann, you])
+    expect names(ann, party.code) == ["Ann", "You"] and party.play_out().is_over
   })
 }

@@ -1,13 +1,11 @@
 // One card can check out several guests, so a player can have three checkouts, and many can win.
 import test_tabs { css }
-import server/scenarios { TestClient, becomes_true }
+import server/scenarios { becomes_true }
 import ../share/cards { Card }
-import ../share/house_rules { CheckInRoom, LuckyNumber }
-import ./dealing { start_game }
-import ./turns
-import ./helpers/accounts { joined }
+import ../share/house_rules { LuckyNumber }
 import ./helpers/pages { in_words }
-import ./helpers/stacked_deal { hand_with, play_with_hands }
+import ./helpers/party { Party, play_after, Turns }
+import ./helpers/stacked_deal { hand_with }
 
 with scenarios, test_tabs
 
@@ -16,22 +14,12 @@ test "a third checkout is counted and listed" {
     hand_with([21, 22, 23], [:next_door, :odd_rooms, :double, :three_along]),
     hand_with([47, 48, 49], [:next_door, :odd_rooms, :staircase]),
   ]
-  play_with_hands(hands, () => {
-    players = [joined("ann"), joined("bo")]
-    code = start_game(players)
-    for i, (card, room) in [
-      (Card.next_door, 5),
-      (Card.next_door, 1),
-      (Card.odd_rooms, 3),
-      (Card.odd_rooms, 2),
-      (Card.double, 9),
-      (Card.staircase, 3),
-      (Card.three_along, 8),
-    ] {
-      players[i % 2].send(Server.turns.play(code, i + 1, card, room))
-    }
-
-    tab = players[0].open_tab("/hotels/{code}")
+  turns: Turns = [
+    (:next_door, 5), (:next_door, 1), (:odd_rooms, 3), (:odd_rooms, 2), (:double, 9),
+    (:staircase, 3), (:three_along, 8),
+  ]
+  play_after(hands, turns, party => {
+    tab = party.tab(0)
     expect tab.texts(css(".scores small")) == ["3 checkouts", "0 of 2 checkouts"]
     expect tab.texts(css(".finale h2")) == ["You checked out of 21, 23 and 22"]
   })
@@ -43,7 +31,7 @@ const names: List<Text> = ["Ann", "Bo", "Cy", "Di"]
 
 // After these turns, Bo's Double takes each seat's first three guests to `destinations`. None of
 // them has been in those rooms before, and no guest is ever in the `unreached` ones.
-const opening: List<(Card, CheckInRoom)> = [
+const opening: Turns = [
   (:neighbors, 7), (:neighbors, 1), (:neighbors, 6), (:neighbors, 3),
   (:mirror, 5), (:mirror, 9), (:mirror, 4), (:mirror, 4),
   (:next_door, 1), (:next_door, 1), (:next_door, 5), (:next_door, 2),
@@ -56,22 +44,14 @@ const unreached: [LuckyNumber; 3] = [45, 47, 49]
 type Checkouts = Int where 0 <= it <= 3
 
 // Runs a scene just before Bo's Double, which will give each seat that many checkouts.
-fn play_until_double(counts: [Checkouts; 4], scene: fn([TestClient], Str)) {
+fn play_until_double(counts: [Checkouts; 4], scene: fn(Party)) {
   hands = List.filled_by(4, seat => {
     lucky = destinations[seat][..counts[seat]] + unreached[counts[seat]..]
     top: List<Card> = [:neighbors, :mirror, :next_door, if seat == 0 { :elevator } else { :double }]
     hand_with([lucky[0], lucky[1], lucky[2]], top)
   })
 
-  play_with_hands(hands, () => {
-    players = names.map(name => joined(name.lower_ascii(), name))
-    code = start_game(players)
-    for i, (card, room) in opening {
-      players[i % 4].send(Server.turns.play(code, i + 1, card, room))
-    }
-
-    scene(players, code)
-  })
+  play_after(hands, opening, scene)
 }
 
 // Reads Bo's page before and after the Double.
@@ -92,12 +72,12 @@ fn expect_to_read_properly(counts: [Checkouts; 4]) {
     (false, _) => "{in_words(rivals)} share the win"
   }
 
-  play_until_double(counts, (players, code) => {
-    tab = players[1].open_tab("/hotels/{code}")
+  play_until_double(counts, party => {
+    tab = party.tab(1)
     hint = tab.texts(css("[data-card=double] .reaches")).join("")
     expect hint == if rooms[1].is_empty() { "" } else { "Reaches {in_words(rooms[1])}" }
 
-    players[1].send(Server.turns.play(code, 14, :double, 8))
+    party.play([(:double, 8)])
     expect becomes_true(2s, () => not tab.is_visible("Your turn"))
     expect tab.texts(css("h1")) == [headline]
     expect tab.texts(css(".scores small")) == scores
@@ -118,9 +98,9 @@ test "every hint, score and result reads properly" (counts: [Checkouts; 4]) {
 test "one card gives everyone three checkouts" { expect_to_read_properly([3, 3, 3, 3]) }
 
 test "three people share a win, even if one of them has three checkouts" {
-  play_until_double([1, 2, each(2, 3), 2], (players, code) => {
-    players[1].send(Server.turns.play(code, 14, :double, 8))
-    expect players[0].open_tab("/hotels/{code}").is_visible("Bo, Cy and Di share the win")
-    expect players[1].open_tab("/hotels/{code}").is_visible("You share the win with Cy and Di")
+  play_until_double([1, 2, each(2, 3), 2], party => {
+    party.play([(:double, 8)])
+    expect party.tab(0).is_visible("Bo, Cy and Di share the win")
+    expect party.tab(1).is_visible("You share the win with Cy and Di")
   })
 }

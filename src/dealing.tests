@@ -1,32 +1,20 @@
-import server/scenarios { TestClient }
+import server/scenarios
 import ../share/cards { Card }
-import ./hotel_view { GameView }
 import ./main { play }
 import ./helpers/accounts { joined }
 import ./helpers/lobbies { gather, seen_by }
-import ./helpers/stacked_deal { play_with_hands }
+import ./helpers/party { play_after, start_duel, start_game }
 
 with scenarios
 
-// Starts a game in which these people sit in this order, and returns its code.
-pub fn start_game(people: [TestClient], name: Str = "The Ritz") -> Text {
-  code = gather(people, name)
-  people[0].send(Server.dealing.deal(code))
-  code
-}
-
-pub fn game_seen_by(person: TestClient, code: Str) -> GameView {
-  seen_by(person, code).game else panic("they aren't in a game")
-}
-
 test "the host deals once, and everyone gets three lucky numbers and three cards" {
   play(() => {
-    (ann, bo) = (joined("ann"), joined("bo"))
-    code = start_game([ann, bo])
-    (anns, bos) = (game_seen_by(ann, code), game_seen_by(bo, code))
+    party = start_duel()
+    (anns, bos) = (party.game(0), party.game(1))
     expect anns.my_lucky.size == 3 and bos.my_cards.size == 3 and anns.my_lucky != bos.my_lucky
-    expect ann.send(Server.dealing.deal(code)) fails e and e.message.contains("already begun")
-    expect game_seen_by(ann, code) == anns
+    expect party.send(0, Server.dealing.deal(party.code)) fails e
+      and e.message.contains("already begun")
+    expect party.game(0) == anns
   })
 }
 
@@ -42,7 +30,7 @@ test "only the host can deal, and not to themselves alone" {
 test "the seats are fixed by the deal, and a latecomer can't watch" {
   play(() => {
     (ann, bo, cy) = (joined("ann"), joined("bo"), joined("cy"))
-    code = start_game([ann, bo])
+    code = start_game([ann, bo]).code
     refused = [
       cy.post_call(Server.lobby.join(code)),
       bo.post_call(Server.lobby.leave(code)),
@@ -57,7 +45,7 @@ test "the seats are fixed by the deal, and a latecomer can't watch" {
 test "any seat may go first" {
   play(() => {
     people = ["ann", "bo", "cy"].map(name => joined(name))
-    first_seats = List.filled_by(20, _ => game_seen_by(people[0], start_game(people)).current)
+    first_seats = List.filled_by(20, _ => start_game(people).game().current)
     expect Set.of(first_seats).size == 3
   })
 }
@@ -67,11 +55,9 @@ test "each seat gets the hand that was drawn for it" {
     Hand { lucky: [21, 34, 50], deck: Card.all },
     Hand { lucky: [22, 23, 34], deck: Card.all.reversed() },
   ]
-  play_with_hands(hands, () => {
-    people = [joined("ann"), joined("bo")]
-    code = start_game(people)
-    for seat, person in people {
-      game = game_seen_by(person, code)
+  play_after(hands, [], party => {
+    for seat in 0..2 {
+      game = party.game(seat)
       expect game.my_lucky == hands[seat].lucky and game.my_cards == hands[seat].deck[..3]
       expect game.current == 0
     }

@@ -4,11 +4,12 @@ import server/scenarios { becomes_true, kill, start, wait }
 import ../share/guests { move_all, vacancies }
 import ../share/rooms
 import ./absence
-import ./dealing { game_seen_by, start_game }
+import ./dealing
 import ./main { play }
-import ./turns { Duel, plain_move, play_out, start_duel }
+import ./turns
 import ./helpers/accounts { joined }
-import ./helpers/lobbies { gather }
+import ./helpers/lobbies { gather, hotel_tab }
+import ./helpers/party { play_after, start_duel, start_game, Turns }
 import ./helpers/stacked_deal { hand_with, play_with_hands }
 
 with scenarios, test_tabs
@@ -34,11 +35,10 @@ fn expect_drawn(tab: BrowserTab, guests: [Guest]) {
 
 test "each player's screen has their own lucky numbers, and question marks for their rival's" {
   play(() => {
-    (ann, bo) = (joined("ann"), joined("bo"))
-    code = start_game([ann, bo])
-    for seat, player in [ann, bo] {
-      tab = player.open_tab("/hotels/{code}")
-      lucky = game_seen_by(player, code).my_lucky.map(number => "{number}")
+    party = start_duel()
+    for seat in 0..2 {
+      tab = party.tab(seat)
+      lucky = party.game(seat).my_lucky.map(number => "{number}")
       expect tab.texts(css(".window.lucky")).sorted() == lucky
       expect tab.texts(css("li.seat-{seat} .key")) == lucky
       expect tab.texts(css("li.seat-{1 - seat} .key")) == ["?", "?", "?"]
@@ -48,12 +48,13 @@ test "each player's screen has their own lucky numbers, and question marks for t
 
 test "a rival's turn appears without a reload" {
   play(() => {
-    Duel { code, first, second } = start_duel()
-    (tab, game) = (second.open_tab("/hotels/{code}"), game_seen_by(first, code))
-    (rival, card) = (["ann", "bo"][game.my_seat], game.my_cards[2])
+    party = start_duel()
+    (first, second) = party.next_to_play()
+    tab = party.tab(second)
+    (rival, card) = (["ann", "bo"][first], party.game(first).my_cards[2])
     expect tab.title() == "{rival}'s turn · The Ritz"
     expect tab.texts(css("li.current strong")) == [rival]
-    first.send(Server.turns.play(code, 1, card, 7))
+    party.play([(card, 7)])
     expect becomes_true(2s, () => tab.is_visible("Your turn"))
     expect tab.texts(css(".logbook li")) == ["{rival} played {card.title} and took room 7."]
     expect tab.texts(css(".window.occupied")) == ["7"]
@@ -62,11 +63,12 @@ test "a rival's turn appears without a reload" {
 
 test "a tab that's behind another says in its title that it's the player's turn" {
   play(() => {
-    Duel { code, first, second } = start_duel()
-    tab = second.open_tab("/hotels/{code}")
+    party = start_duel()
+    (first, second) = party.next_to_play()
+    tab = party.tab(second)
     tab.hide()
     wait(5s)
-    first.send(plain_move(first, code))
+    party.play_plainly(first)
     expect becomes_true(15s, () => tab.title() == "Your turn · The Ritz")
   })
 }
@@ -76,7 +78,7 @@ test "a hidden tab's title keeps up with a shown one's, from the lobby to the en
   play_with_hands([hand_with([21, 22, 23], [])], () => {
     (ann, bo, cy) = (joined("ann"), joined("bo"), joined("cy"))
     code = gather([ann, bo, cy])
-    (shown, hidden) = (bo.open_tab("/hotels/{code}"), bo.open_tab("/hotels/{code}", "phone"))
+    (shown, hidden) = (hotel_tab(bo, code), hotel_tab(bo, code, "phone"))
     hidden.hide()
     for (player, call, pause, headline) in [
       (ann, Server.dealing.deal(code), 5s, "ann's turn"),
@@ -95,13 +97,12 @@ test "a hidden tab's title keeps up with a shown one's, from the lobby to the en
 
 test "a finished game shows every guest, each checkout and the winner, but no unused number" {
   play(() => {
-    players = ["ann", "bo", "cy"].map(name => joined(name))
-    code = start_game(players)
-    game = play_out(players, code)
+    party = start_game(["ann", "bo", "cy"].map(name => joined(name)))
+    game = party.play_out()
     [winner] = game.winners else panic("this deal has one winner")
-    expect players[winner].open_tab("/hotels/{code}").is_visible("You win!")
+    expect party.tab(winner).is_visible("You win!")
 
-    tab = players[(winner + 1) % 3].open_tab("/hotels/{code}")
+    tab = party.tab((winner + 1) % 3)
     name = ["ann", "bo", "cy"][winner]
     used = game.checked_out.filter(guest => guest.seat == winner).map(guest => "{guest.room}")
     expect tab.is_visible("{name} wins")
@@ -115,13 +116,12 @@ test "a finished game shows every guest, each checkout and the winner, but no un
 
 test "a checkout is announced as it happens, and not again after a reload" {
   play(() => {
-    players = [joined("ann"), joined("bo")]
-    code = start_game(players)
-    tab = players[0].open_tab("/hotels/{code}")
-    var game = game_seen_by(players[0], code)
+    party = start_duel()
+    tab = party.tab(0)
+    var game = party.game()
     while game.checked_out.is_empty() {
-      players[game.current].send(plain_move(players[game.current], code))
-      game = game_seen_by(players[0], code)
+      party.play_plainly(game.current)
+      game = party.game()
     }
 
     guest = game.checked_out[0]
@@ -129,7 +129,7 @@ test "a checkout is announced as it happens, and not again after a reload" {
     expect becomes_true(2s, () => tab.texts(css(".toast")).any(toast => toast.contains(news)))
     tab.reload()
     expect tab.count(css(".toast")) == 0
-    expect players[guest.seat].open_tab("/hotels/{code}").count(css(".window.lucky")) == 2
+    expect party.tab(guest.seat).count(css(".window.lucky")) == 2
   })
 }
 
@@ -140,21 +140,21 @@ test "rooms beyond 64 bits are saved, sent, drawn in order and previewed to the 
     hand_with([21, 24, 27], [:double, :odd_rooms]),
     hand_with([21, 23, 26], [:double, :odd_rooms]),
   ]
-  play_with_hands(hands, () => {
-    players = [joined("ann"), joined("bo")]
-    code = start_game(players)
-    var guests = List<Guest>()  // Following them here is quicker than asking after each turn.
-    for i in 0..274 {
-      card = hands[0].deck[i / 2 % 9]
-      guests = move_all(guests, card)
-      room = vacancies(guests).max() else panic("the ground floor never fills")
-      guests.push(Guest { arrived: i + 1, seat: i % 2, room: rooms.numbered(room) })
-      players[i % 2].send(Server.turns.play(code, i + 1, card, room))
-    }
 
+  // Following the guests here is quicker than asking the server after each turn.
+  var guests = List<Guest>(), turns: Turns = []
+  for i in 0..274 {
+    card = hands[0].deck[i / 2 % 9]
+    guests = move_all(guests, card)
+    room = vacancies(guests).max() else panic("the ground floor never fills")
+    guests.push(Guest { arrived: i + 1, seat: i % 2, room: rooms.numbered(room) })
+    turns.push((card, room))
+  }
+
+  play_after(hands, turns, party => {
     kill()
     start([])
-    tab = players[0].open_tab("/hotels/{code}")
+    tab = party.tab(0)
     upstairs = tab.texts(css(".upstairs li"))
     expect upstairs.size == 270
     expect upstairs[267..] == [
@@ -168,7 +168,7 @@ test "rooms beyond 64 bits are saved, sent, drawn in order and previewed to the 
     tab.click(css("[data-card=next_door]"))
     tab.click("Check into room 1")
     tab.click("Ring the bell")
-    expect tab.is_visible("bo's turn")
+    expect tab.is_visible("Bo's turn")
     expect tab.texts(css(".room-number")).last() == "111,298,170,663,832,425,070"
   })
 }

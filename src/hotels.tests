@@ -1,14 +1,11 @@
 import test_tabs { css, open_tab }
 import server/scenarios { anonymous, kill, start, wait }
-import ./absence
-import ./dealing { game_seen_by, start_game }
 import ./lobby
 import ./main { play }
 import ./rematch
-import ./robots { start_with_robots }
-import ./turns { Duel, play_out, start_duel }
 import ./helpers/accounts { join_by_form, joined }
 import ./helpers/lobbies { gather }
+import ./helpers/party { start_duel, start_game, start_with_robots }
 
 with scenarios
 
@@ -59,10 +56,12 @@ test "a newcomer opens a hotel, which needs a name" with test_tabs {
 
 test "the first screen says how each game stands, and puts one's own turn first" with test_tabs {
   play(() => {
-    Duel { first, second, code } = start_duel()
-    first_name = ["ann", "bo"][game_seen_by(first, code).my_seat]
-    winners = play_out([first, second], start_game([first, second])).winners
-    second.send(Server.absence.resign(start_game([second, joined("cy"), joined("di")])))
+    party = start_duel()
+    seats = party.next_to_play()
+    (first, second) = (party.players[seats.0], party.players[seats.1])
+    first_name = ["ann", "bo"][seats.0]
+    winners = start_game([first, second]).play_out().winners
+    start_game([second, joined("cy"), joined("di")]).resign(0)
     _ = gather([first, second])
 
     (mine, theirs) =
@@ -93,8 +92,9 @@ test "one account can't fill the server with finished games" {
     mal = joined("mal")
     var last = ""
     for _ in 0..300 {
-      last = start_with_robots(mal, 1)
-      mal.send(Server.absence.resign(last))
+      party = start_with_robots(mal, 1)
+      party.resign(0)
+      last = party.code
     }
 
     kill()

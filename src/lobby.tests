@@ -4,7 +4,7 @@ import server/scenarios { becomes_true, wait }
 import ./hotels
 import ./main { play }
 import ./helpers/accounts { join_by_form, joined }
-import ./helpers/lobbies { gather, names, seen_by }
+import ./helpers/lobbies { gather, hotel_tab, names, seen_by }
 
 with scenarios
 
@@ -68,7 +68,7 @@ test "a newcomer follows the host's link, signs up and takes a seat" with test_t
 test "a friend finds a hotel by its code, until the host closes it" with test_tabs {
   play(() => {
     ann = joined("ann")
-    (host, friend) = (ann.open_tab("/hotels/{gather([ann])}"), joined("bo").open_tab("/"))
+    (host, friend) = (hotel_tab(ann, gather([ann])), joined("bo").open_tab("/"))
     friend.type("Hotel code", "ritz")
     friend.click("Find the hotel")
     expect friend.is_visible("A code has 10 letters and digits.")

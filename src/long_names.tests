@@ -1,14 +1,13 @@
 // Players choose the names that everyone else's screen has to find room for.
 import test_tabs { BrowserTab, css }
 import server/scenarios { becomes_true, wait }
-import ./absence
-import ./dealing { start_game }
+import ./dealing
 import ./lobby
 import ./main { play }
 import ./rematch
-import ./turns
 import ./helpers/accounts { joined, signed_in }
-import ./helpers/lobbies { gather, seen_by }
+import ./helpers/lobbies { gather, hotel_tab, seen_by }
+import ./helpers/party { Party, start_game }
 import ./helpers/stacked_deal { hand_with, play_with_hands }
 
 with scenarios, test_tabs
@@ -20,10 +19,10 @@ test "a friend's long name doesn't push the rematch button off a phone" {
   play(() => {
     ann = joined("ann")
     maria = joined("maria", "Maria de los Angeles Fernandez de la Cruz Montenegro")
-    code = start_game([ann, maria])
-    maria.send(Server.absence.resign(code))
-    _ = maria.send(Server.rematch.play_again(code))
-    tab = ann.open_tab("/hotels/{code}")
+    party = start_game([ann, maria])
+    party.resign(1)
+    _ = maria.send(Server.rematch.play_again(party.code))
+    tab = party.tab(0)
     tab.resize(390, 800)
     expect fits(tab)
   })
@@ -40,7 +39,7 @@ test "every screen that shows a name fits a phone, with the longest names that a
   play_with_hands([hand_with([21, 22, 23], [:next_door, :elevator, :double])], () => {
     (ann, bo) = (joined("ann", name), joined("bo", name))
     code = gather([ann, bo], name.first_bytes(40))
-    (game, home) = (ann.open_tab("/hotels/{code}"), ann.open_tab("/", "phone"))
+    (game, home) = (hotel_tab(ann, code), ann.open_tab("/", "phone"))
     people = signed_in("admin").open_tab("/people")
     for tab in [game, home, people] {
       tab.resize(360, 800)
@@ -55,21 +54,20 @@ test "every screen that shows a name fits a phone, with the longest names that a
 
     // Bo's guest goes from 1 to 11, and then checks out of 22.
     ann.send(Server.dealing.deal(code))
-    ann.send(Server.turns.play(code, 1, :next_door, 9))
-    bo.send(Server.turns.play(code, 2, :next_door, 1))
+    party = Party { code, players: [ann, bo] }
+    party.play([(:next_door, 9), (:next_door, 1)])
     expect_to_fit(game, "{name} played Next door")
-    ann.send(Server.turns.play(code, 3, :elevator, 9))
-    bo.send(Server.turns.play(code, 4, :double, 9))
+    party.play([(:elevator, 9), (:double, 9)])
     expect_to_fit(game, "{name}'s bird checked out")
     game.click(css("li.seat-1 .notebook"))
     expect_to_fit(game, "29 rooms possible for {name}")
 
-    ann.send(Server.turns.play(code, 5, :three_along, 1))
+    party.play([(:three_along, 1)])
     wait(2m)
     expect_to_fit(game, "Skip ")
     expect_to_fit(home, "{name}'s turn")
 
-    bo.send(Server.absence.resign(code))
+    party.resign(1)
     _ = bo.send(Server.rematch.play_again(code))
     expect_to_fit(game, "rematch")
   })

@@ -2,21 +2,22 @@
 import test_tabs { BrowserTab, css }
 import server/scenarios { TestClient, becomes_true, wait }
 import ../share/names { keeps_direction }
-import ./dealing { start_game }
+import ./dealing
 import ./hotels
 import ./lobby
 import ./rematch
 import ./helpers/accounts { joined, signed_in }
-import ./helpers/lobbies { gather, seen_by }
+import ./helpers/lobbies { gather, hotel_tab, seen_by }
 import ./helpers/old_store { play_on_old_data }
-import ./helpers/sample_games { Party, close_game, close_hands }
+import ./helpers/party { Party, start_game }
+import ./helpers/sample_games { close_game, close_hands }
 import ./helpers/stacked_deal { play_with_hands }
 
 with scenarios, test_tabs
 
 // Returns Bo's page, once the winner has beaten him.
 fn loss_to(winner: TestClient, bo: TestClient) -> BrowserTab {
-  party = Party { code: start_game([winner, bo]), players: [winner, bo] }
+  party = start_game([winner, bo])
   party.play(close_game)
   party.tab(1)
 }
@@ -44,7 +45,7 @@ test "a name that ends in a right-to-left override reads as it would without it"
 test "so does one that an earlier build saved" {
   play_on_old_data(() => {
     bo = signed_in("bo")
-    expect_mal_to_read_plainly(bo.open_tab("/hotels/{bo.send(Server.hotels.mine()).past[0].code}"))
+    expect_mal_to_read_plainly(hotel_tab(bo, bo.send(Server.hotels.mine()).past[0].code))
   })
 }
 
@@ -65,7 +66,7 @@ test "on every screen, neither a person's name nor a hotel's turns the text arou
     expect_nothing_turned(signed_in("admin").open_tab("/people"), "(mal@example.com)")
 
     code = gather([mal, bo], name)
-    (host, bos_id) = (mal.open_tab("/hotels/{code}"), copy seen_by(mal, code).players[1].id)
+    (host, bos_id) = (hotel_tab(mal, code), copy seen_by(mal, code).players[1].id)
     expect_nothing_turned(host, "Remove")
     mal.send(Server.lobby.remove(code, bos_id))
     expect_nothing_turned(host, "Let back in")

@@ -1,13 +1,10 @@
 // These read near misses back from "Latest turns" and the scores.
 import test_tabs { BrowserTab, css, open_tab }
 import server/scenarios { kill, start, wait }
-import ./absence
-import ./dealing { game_seen_by, start_game }
 import ./hotel_view { GameView }
 import ./main { play }
-import ./helpers/sample_games {
-  Party, close_game, close_hands, play_after, top_floor_hands, top_floor_opening,
-}
+import ./helpers/party { Party, play_after, start_game }
+import ./helpers/sample_games { close_game, close_hands, top_floor_hands, top_floor_opening }
 import ./helpers/stacked_deal { restack }
 
 with scenarios, test_tabs
@@ -87,7 +84,7 @@ test "the count outlasts the logbook's last page, and a restart" {
 
 test "a player who resigns keeps their lines, but their score has no count" {
   play_after(close_hands(), close_game[..7], party => {
-    party.players[0].send(Server.absence.resign(party.code))
+    party.resign(0)
     tab = party.tab(0)
     expect tab.texts(css(".near-miss")) == [in_20, in_30, in_20] and scores(tab)[0] == "Resigned"
   })
@@ -96,7 +93,7 @@ test "a player who resigns keeps their lines, but their score has no count" {
 test "room 51 gets a line and is counted, unless the guest's owner has resigned" {
   has_resigned = each(false, true)
   play_after(top_floor_hands(), top_floor_opening, party => {
-    if has_resigned { party.players[0].send(Server.absence.resign(party.code)) }
+    if has_resigned { party.resign(0) }
     party.play([(:odd_rooms, 2)])
     line: Text = "So close! Your cat landed in 51, next door to lucky room 50."
     tab = party.tab(0)
@@ -124,7 +121,7 @@ fn seen_by_ann(party: Party) -> List<(GameView, List<Text>)> {
   tab = party.tab(0)
   for turn in 1..=close_game.size {
     play_turn(party, turn)
-    game = GameView { ..game_seen_by(party.players[0], party.code), turn_ends: Moment.epoch() }
+    game = GameView { ..party.game(0), turn_ends: Moment.epoch() }
     expect tab.count(css(".logbook li")) == turn
     seen.push((game, tab.texts(css(".scores, .logbook"))))
   }
@@ -137,9 +134,9 @@ test "Ann can't tell whether Bo has had a near miss" {
   play_after(close_hands(), [], party => {
     without_any = seen_by_ann(party)
     restack(close_hands(bos_numbers: [26, 35, 48]))
-    other = Party { ..party, code: start_game(party.players) }
+    other = start_game(party.players)
     expect seen_by_ann(other) == without_any
-    expect game_seen_by(other.players[1], other.code).my_near_misses.size == 2
+    expect other.game(1).my_near_misses.size == 2
   })
 }
 

@@ -1,17 +1,12 @@
 import server/scenarios { kill, start }
 import ../share/cards { Card }
 import ../share/house_rules { CheckInRoom }
-import ./absence
-import ./dealing { game_seen_by }
 import ./game { Game, Move }
 import ./notebooks { Recorded }
-import ./helpers/sample_games {
-  Party, close_game, close_hands, play_after, top_floor_hands, top_floor_opening,
-}
+import ./helpers/party { Party, play_after }
+import ./helpers/sample_games { close_game, close_hands, top_floor_hands, top_floor_opening }
 
-fn sent_to(party: Party, seat: Seat) -> List<NearMiss> {
-  copy game_seen_by(party.players[seat], party.code).my_near_misses
-}
+fn sent_to(party: Party, seat: Seat) -> List<NearMiss> { copy party.game(seat).my_near_misses }
 
 const anns_near_misses: List<NearMiss> = [
   NearMiss { entry: 6, room: 20, next_to: [21] },
@@ -43,9 +38,9 @@ test "skips add no near miss, and neither they nor a restart lose one" with scen
 test "room 51 is a near miss, unless the guest's owner has resigned" with scenarios {
   has_resigned = each(false, true)
   play_after(top_floor_hands(), top_floor_opening, party => {
-    if has_resigned { party.players[0].send(Server.absence.resign(party.code)) }
+    if has_resigned { party.resign(0) }
     party.play([(:odd_rooms, 2)])
-    expect game_seen_by(party.players[0], party.code).guests[0].is_in(51)
+    expect party.game(0).guests[0].is_in(51)
     expect sent_to(party, 0)
       == if has_resigned { [] } else { [NearMiss { entry: 4, room: 51, next_to: [50] }] }
   })

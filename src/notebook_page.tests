@@ -1,12 +1,10 @@
 // These read a notebook back from the hotel.
 import test_tabs { BrowserTab, css, open_tab }
 import server/scenarios { becomes_true }
-import ./absence
 import ./main { play }
 import ./helpers/pages { room_name }
-import ./helpers/sample_games {
-  duel_hands, duel_opening, duel_sequel, play_after, trio_hands, trio_opening,
-}
+import ./helpers/party { play_after }
+import ./helpers/sample_games { duel_hands, duel_opening, duel_sequel, trio_hands, trio_opening }
 
 with scenarios, test_tabs
 
@@ -60,8 +58,8 @@ test "a notebook follows play, is read aloud, and can be used during a preview" 
 test "notebooks can be read after resigning, and once the game is over" {
   play_after(trio_hands(), trio_opening, party => {
     tab = party.tab(2)
-    for leaver in party.players[1..].reversed() {
-      leaver.send(Server.absence.resign(party.code))
+    for leaver in [2, 1] {
+      party.resign(leaver)
       tab.reload()
       tab.click("Bo's notebook")
       expect tab.is_visible("28 rooms possible for Bo") and marked(tab, "ruled_out") == ["21", "31"]

@@ -2,14 +2,11 @@ import server/scenarios { kill, start }
 import ../share/cards { Card }
 import ../share/house_rules { CheckInRoom }
 import ../share/notebook { Mark }
-import ./absence
-import ./dealing { game_seen_by }
 import ./game { Move }
 import ./hotel_view
 import ./helpers/accounts { joined }
-import ./helpers/sample_games {
-  Party, duel_hands, duel_opening, duel_sequel, play_after, trio_hands, trio_opening,
-}
+import ./helpers/party { Party, play_after }
+import ./helpers/sample_games { duel_hands, duel_opening, duel_sequel, trio_hands, trio_opening }
 
 fn marked(notebook: Notebook, mark: Mark) -> List<Int> {
   List.filled_by(70, room => room).filter(room => notebook.mark(room) == mark)
@@ -17,8 +14,8 @@ fn marked(notebook: Notebook, mark: Mark) -> List<Int> {
 
 // Every player has to be sent this notebook for that seat.
 fn expect_notebook(party: Party, seat: Seat, used: [Int], ruled_out: [Int], possible: Int) {
-  for player in party.players {
-    notebook = copy game_seen_by(player, party.code).notebooks[seat]
+  for reader in 0..party.players.size {
+    notebook = copy party.game(reader).notebooks[seat]
     expect marked(notebook, :used) == used and marked(notebook, :ruled_out) == ruled_out
     expect notebook.seat == seat and notebook.possible.size == possible
   }
@@ -36,11 +33,11 @@ test "a notebook covers the whole game, and is sent only to its players" with sc
     party.play(duel_sequel)
     expect_notebook(party, 1, used: [27], ruled_out: [21, 22, 28, 30], possible: 25)
 
-    before = game_seen_by(party.players[0], party.code)
+    before = party.game(0)
     party.skip(46)
     kill()
     start([])
-    after = game_seen_by(party.players[0], party.code)
+    after = party.game(0)
     expect after.logbook.all(entry => entry.event is :skipped)
     expect after.notebooks == before.notebooks
     expect joined("mal").send(Server.hotel_view.get(party.code)).game is none
@@ -53,15 +50,15 @@ test "only a player's own guests rule a room out, and only until they resign" wi
     expect_notebook(party, 1, used: [], ruled_out: [21, 31], possible: 28)
     expect_notebook(party, 2, used: [], ruled_out: [], possible: 30)
 
-    party.players[2].send(Server.absence.resign(party.code))
+    party.resign(2)
     party.play([(:odd_rooms, 2)])
-    guests = game_seen_by(party.players[0], party.code).guests
+    guests = party.game(0).guests
     expect guests.any(guest => guest.seat == 2 and guest.is_in(33))
     expect_notebook(party, 1, used: [], ruled_out: [21, 25, 31], possible: 27)
     expect_notebook(party, 2, used: [], ruled_out: [], possible: 30)
 
     // What was ruled out before a resignation stays so, and this one ends the game.
-    party.players[1].send(Server.absence.resign(party.code))
+    party.resign(1)
     expect_notebook(party, 1, used: [], ruled_out: [21, 25, 31], possible: 27)
   })
 }

@@ -4,7 +4,7 @@ import server/scenarios { becomes_true, wait }
 import ../share/cards { Card }
 import ../share/house_rules { LuckyNumber }
 import ../share/rooms
-import ./helpers/sample_games { play_after, Turns }
+import ./helpers/party { play_after, Turns }
 import ./helpers/stacked_deal { hand_with }
 
 with scenarios, test_tabs

@@ -1,7 +1,8 @@
 // How the hotel shows a card that hasn't been played yet.
 import test_tabs { css }
 import server/scenarios
-import ./helpers/sample_games { duel_hands, duel_opening, play_after }
+import ./helpers/party { play_after }
+import ./helpers/sample_games { duel_hands, duel_opening }
 import ./helpers/stacked_deal { hand_with }
 
 with scenarios, test_tabs

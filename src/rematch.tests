@@ -1,51 +1,55 @@
 import tasks
 import test_tabs { css }
 import server/scenarios { becomes_true, wait }
-import ./absence
 import ./main { play }
-import ./robots { start_with_robots }
-import ./turns { Duel, play_out, start_duel }
 import ./helpers/accounts { joined }
 import ./helpers/lobbies { seen_by }
+import ./helpers/party { start_duel, start_with_robots }
 
 with scenarios
 
 test "only a player can ask for a rematch, and only once the game is over" {
   play(() => {
-    Duel { code, first, .. } = start_duel()
-    again = Server.rematch.play_again(code)
-    expect first.send(again) fails e and e.message == "This game isn't over yet."
-    first.send(Server.absence.resign(code))
+    party = start_duel()
+    (first, _) = party.next_to_play()
+    again = Server.rematch.play_again(party.code)
+    expect party.send(first, again) fails e and e.message == "This game isn't over yet."
+    party.resign(first)
     expect joined("mal").send(again) fails e and e.kind is :forbidden
   })
 }
 
 test "two players who ask at once end up in one hotel" {
   play(() => {
-    Duel { code, first, second } = start_duel()
-    first.send(Server.absence.resign(code))
-    players = [first, second]
-    codes = tasks.map_index(2, i => players[i].send(Server.rematch.play_again(code)))
-    expect codes[0] == codes[1] and codes[0] != code and seen_by(first, codes[0]).players.size == 2
+    party = start_duel()
+    (first, second) = party.next_to_play()
+    party.resign(first)
+    again = Server.rematch.play_again(party.code)
+    codes = tasks.map_index(2, i => party.send([first, second][i], again))
+    expect codes[0] == codes[1] and codes[0] != party.code
+    expect seen_by(party.players[first], codes[0]).players.size == 2
   })
 }
 
 test "robots come along, and a rematch that was closed is replaced" {
   play(() => {
     ann = joined("ann")
-    code = start_with_robots(ann, 2)
-    ann.send(Server.absence.resign(code))
-    ann.send(Server.lobby.close(ann.send(Server.rematch.play_again(code))))
-    next = seen_by(ann, ann.send(Server.rematch.play_again(code)))
+    party = start_with_robots(ann, 2)
+    party.resign(0)
+    again = Server.rematch.play_again(party.code)
+    ann.send(Server.lobby.close(ann.send(again)))
+    next = seen_by(ann, ann.send(again))
     expect next.players.map(player => player.name) == ["ann", "Cantor", "Noether"]
   })
 }
 
 test "a player is told that a friend is waiting for a rematch, and joins them" with test_tabs {
   play(() => {
-    Duel { code, first, second } = start_duel()
-    name = ["ann", "bo"][play_out([first, second], code).my_seat]
-    (eager, other) = (first.open_tab("/hotels/{code}"), second.open_tab("/hotels/{code}"))
+    party = start_duel()
+    (first, second) = party.next_to_play()
+    name = ["ann", "bo"][first]
+    _ = party.play_out()
+    (eager, other) = (party.tab(first), party.tab(second))
     eager.click("Play again")
     expect becomes_true(2s, () => other.is_visible("Join {name}'s rematch"))
     wait(1s)

@@ -4,7 +4,7 @@ import test_tabs { css }
 import server/saved_state
 import server/scenarios { TestClient, becomes_true, kill, start, wait }
 import ./absence
-import ./dealing { start_game }
+import ./dealing
 import ./hotel { Hotel, Player }
 import ./hotels
 import ./lobby
@@ -12,23 +12,24 @@ import ./main { play }
 import ./rematch
 import ./state { State }
 import ./helpers/accounts { joined }
-import ./helpers/lobbies { gather, names, remove, seen_by }
+import ./helpers/lobbies { gather, hotel_tab, names, remove, seen_by }
+import ./helpers/party { start_game }
 
 with scenarios
 
 const refusal = "The host removed you from this hotel."
 
 fn finished_game(people: [TestClient]) -> Text {
-  code = start_game(people)
-  for friend in people[1..] { friend.send(Server.absence.resign(code)) }
-  code
+  party = start_game(people)
+  for seat in 1..people.size { party.resign(seat) }
+  party.code
 }
 
 test "someone who was removed can't sit down again, even after a restart" with test_tabs {
   play(() => {
     (ann, bo, cy) = (joined("ann"), joined("bo"), joined("cy"))
     code = gather([ann, bo, cy])
-    tab = cy.open_tab("/hotels/{code}")
+    tab = hotel_tab(cy, code)
     _ = remove(ann, code, "cy")
     expect becomes_true(2s, () => tab.is_visible(refusal))
     expect not tab.is_visible("Take a seat")
@@ -49,7 +50,7 @@ test "someone who was removed isn't invited, until they're let back in" with tes
     (ann, bo) = (joined("ann"), joined("bo"))
     code = gather([ann, bo])
     id = remove(ann, code, "bo")
-    tab = bo.open_tab("/hotels/{code}")
+    tab = hotel_tab(bo, code)
     expect tab.is_visible(refusal) and tab.count(css(".marquee .eyebrow")) == 0
     ann.send(Server.lobby.let_back_in(code, id))
     expect becomes_true(2s, () => tab.is_visible("You're invited to"))
@@ -79,7 +80,7 @@ test "someone who was removed from a rematch can't ask their way back into it" w
     expect cy.send(again) == next
     _ = remove(ann, next, "cy")
     expect cy.send(again) fails e and e.message == refusal
-    (bos, cys) = (bo.open_tab("/hotels/{code}"), cy.open_tab("/hotels/{code}"))
+    (bos, cys) = (hotel_tab(bo, code), hotel_tab(cy, code))
     cys.click("Join ann's rematch")
     expect cys.is_visible(refusal) and cys.address() == "/hotels/{code}"
     expect names(ann, next) == ["ann"] and cy.send(Server.hotels.mine()).current.is_empty()
@@ -145,9 +146,8 @@ test "just the host sees who was removed, and lets them back in, which seats nob
   play(() => {
     (ann, bo, cy) = (joined("ann"), joined("bo"), joined("cy"))
     code = gather([ann, bo, cy])
-    address = "/hotels/{code}"
     letting_in = Server.lobby.let_back_in(code, remove(ann, code, "cy"))
-    (anns, bos, cys) = (ann.open_tab(address), bo.open_tab(address), cy.open_tab(address))
+    (anns, bos, cys) = (hotel_tab(ann, code), hotel_tab(bo, code), hotel_tab(cy, code))
     expect anns.texts(css(".removed li div")) == ["cy"]
     expect anns.texts(css(".removed button")) == ["Let back in"]
     for (other, tab) in [(bo, bos), (cy, cys)] {

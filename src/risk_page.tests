@@ -3,13 +3,10 @@ import test_tabs { BrowserTab, css }
 import server/scenarios { becomes_true, kill, start, wait }
 import ../share/cards { Card }
 import ../share/house_rules { CheckInRoom, LuckyNumber }
-import ./absence
-import ./dealing { game_seen_by }
 import ./hotel_view { GameView }
 import ./helpers/pages { room_name }
-import ./helpers/sample_games {
-  duel_hands, duel_opening, duel_sequel, play_after, trio_hands, trio_opening,
-}
+import ./helpers/party { play_after }
+import ./helpers/sample_games { duel_hands, duel_opening, duel_sequel, trio_hands, trio_opening }
 import ./helpers/stacked_deal { hand_with }
 
 with scenarios, test_tabs
@@ -72,7 +69,7 @@ test "a risk counts every rival who hasn't resigned" {
 
     tab.click(css("[data-card=odd_rooms]"))
     expect at_risk(tab) == ["25", "33"]
-    party.players[2].send(Server.absence.resign(party.code))
+    party.resign(2)
     expect becomes_true(2s, () => at_risk(tab) == ["25"])
     expect hints(tab) == [
       "Odd rooms: Rival checks out 11%",
@@ -103,7 +100,7 @@ fn seen_by_ann(bos_numbers: [LuckyNumber; 3]) -> List<(GameView, Text)> {
       party.play([turn])
       wait(1s)
       tab.click(css(".playing-card:last-child"))
-      game = GameView { ..game_seen_by(party.players[0], party.code), turn_ends: Moment.epoch() }
+      game = GameView { ..party.game(0), turn_ends: Moment.epoch() }
       rooms = List.filled_by(30, i => room_name(tab, 21 + i))
       seen.push((game, (rooms + hints(tab) + tab.texts(css(".sign, .scores"))).join("; ")))
     }

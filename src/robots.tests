@@ -1,25 +1,17 @@
 import test_tabs { css }
 import server/private_rows { Private }
-import server/scenarios { TestClient, becomes_true, kill, start, wait }
-import ./dealing { game_seen_by }
+import server/scenarios { becomes_true, kill, start, wait }
 import ./hand { Hand }
 import ./hotel { Hotel }
 import ./lobby
 import ./main { play }
 import ./notebooks { Recorded }
-import ./turns { plain_move }
 import ./helpers/accounts { joined }
 import ./helpers/lobbies { gather, seen_by }
+import ./helpers/party { start_with_robots }
 import ./helpers/sample_games { duel_hands, duel_opening, duel_sequel }
 
 with scenarios
-
-pub fn start_with_robots(host: TestClient, count: Int) -> Text {
-  code = gather([host])
-  for _ in 0..count { host.send(Server.lobby.add_robot(code)) }
-  host.send(Server.dealing.deal(code))
-  code
-}
 
 test "only the host adds robots, which have their own names and need a free seat" {
   play(() => {
@@ -38,16 +30,15 @@ test "only the host adds robots, which have their own names and need a free seat
 
 test "robots play until it's a person's turn, even across a restart" {
   play(() => {
-    ann = joined("ann")
-    code = start_with_robots(ann, 2)
+    party = start_with_robots(joined("ann"), 2)
     wait(1m)
-    turn = game_seen_by(ann, code).turn
-    ann.send(plain_move(ann, code))
-    expect ann.send(plain_move(ann, code)) fails e and e.message == "It isn't your turn."
+    turn = party.game().turn
+    party.play_plainly(0)
+    expect party.play_plainly(0) fails e and e.message == "It isn't your turn."
     kill()
     start([])
     wait(1h)
-    expect game_seen_by(ann, code).turn == turn + 3 and game_seen_by(ann, code).current == 0
+    expect party.game().turn == turn + 3 and party.game().current == 0
   })
 }
 

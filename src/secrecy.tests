@@ -1,14 +1,15 @@
 // The proofs are about one call at a time. This follows a whole game through the real server.
-import server/scenarios { TestClient, wait }
+import server/scenarios { wait }
 import server/two_worlds
 import ../share/cards { Card }
 import ../share/house_rules { CheckInRoom }
 import ./absence
-import ./dealing { game_seen_by }
+import ./dealing
 import ./lobby
 import ./rematch
 import ./helpers/accounts { joined }
 import ./helpers/lobbies { gather }
+import ./helpers/party { Party, Turns }
 import ./helpers/stacked_deal { hand_with, play_with_hands, restack }
 
 test "a rival can't tell a player's unused lucky numbers or unplayed cards" with scenarios {
@@ -37,32 +38,29 @@ test "a rival can't tell a player's unused lucky numbers or unplayed cards" with
       )
 
       // Bo checks out of 24, and Ann's guest stops in 38, which is lucky for him in just one world.
-      for turn, (player, card, room) in [
-        (ann, Card.next_door, 8),
-        (bo, Card.next_door, 2),
-        (ann, Card.elevator, 1),
-        (bo, Card.double, 1),
-      ] {
-        pry(ann, code)
-        player.send(Server.turns.play(code, turn + 1, card, room))
+      party = Party { code, players: [ann, bo] }
+      turns: Turns = [(:next_door, 8), (:next_door, 2), (:elevator, 1), (:double, 1)]
+      for turn in turns {
+        pry(party)
+        party.play([turn])
       }
 
-      game = game_seen_by(ann, code)
+      game = party.game(0)
       expect game.checked_out is [guest] and guest.is_in(24) and game.guests[0].is_in(38)
       if is_played_out {
-        ann.send(Server.turns.play(code, 5, :three_along, 1))
+        party.play([(:three_along, 1)])
         wait(3m)
         ann.send(Server.absence.skip(code, 6))
-        bo.send(Server.absence.resign(code))
+        party.resign(1)
         _ = ann.send(Server.rematch.play_again(code))
       }
     },
   )
 }
 
-// Looks at the game, and tries for each kind of refusal.
-fn pry(rival: TestClient, code: Str) {
-  game = game_seen_by(rival, code)
+// Ann looks at the game, and tries for each kind of refusal.
+fn pry(party: Party) {
+  (rival, code, game) = (party.players[0], party.code, party.game(0))
   expect rival.send(Server.lobby.leave(code)) fails _
   expect rival.send(Server.absence.skip(code, game.turn)) fails _
   expect rival.send(Server.turns.play(code, game.turn + 1, game.my_cards[0], 9)) fails _

@@ -1,9 +1,8 @@
 import ./game { game_with, with_guests }
 import ./hand { Hand, random_hand }
 import ./notebooks { Recorded }
-import ./helpers/sample_games {
-  duel_hands, duel_opening, duel_sequel, trio_hands, trio_opening, Turns,
-}
+import ./helpers/party { Turns }
+import ./helpers/sample_games { duel_hands, duel_opening, duel_sequel, trio_hands, trio_opening }
 
 fn blank_notebooks() -> List<Notebook> { notebooks.of_game(game_with([]), []) }
 

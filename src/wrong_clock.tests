@@ -4,7 +4,7 @@ import test_tabs { css }
 import server/scenarios { wait }
 import ./absence
 import ./main
-import ./turns { Duel, start_duel }
+import ./helpers/party { start_duel }
 
 with scenarios, test_tabs
 
@@ -28,8 +28,9 @@ ShiftedClock is Clock {
 
 test "a player whose clock is five minutes slow is shown the time that they really have" {
   play_with_lag(5m, () => {
-    Duel { code, first, .. } = start_duel()
-    tab = first.open_tab("/hotels/{code}")
+    party = start_duel()
+    (first, _) = party.next_to_play()
+    tab = party.tab(first)
     wait(90s)
     expect tab.texts(css("[role=timer]")) == ["0:30"]
   })
@@ -38,26 +39,28 @@ test "a player whose clock is five minutes slow is shown the time that they real
 test "whatever their clocks say, both players see the time run out just when a skip is accepted" {
   set_time_limit(2m)
   play_with_lag(each(-25h, -5m, -20s, 20s, 5m, 25h), () => {
-    Duel { code, first, second } = start_duel()
-    tabs = [first, second].map(player => player.open_tab("/hotels/{code}"))
-    for turn, (late, rival) in [(0, 1), (1, 0)] {
-      skipping = Server.absence.skip(code, turn + 1)
+    party = start_duel()
+    (first, second) = party.next_to_play()
+    tabs = [party.tab(0), party.tab(1)]
+    for turn, (late, rival) in [(first, second), (second, first)] {
+      skipping = Server.absence.skip(party.code, turn + 1)
       wait(117s)
       expect tabs.all(tab => tab.texts(css("[role=timer]")) == ["0:03"])
-      expect [first, second][rival].send(skipping) fails e and e.message.contains("still have time")
+      expect party.send(rival, skipping) fails e and e.message.contains("still have time")
 
       wait(4s)
       expect tabs[late].is_visible("Time's up. Play before you're skipped.")
       expect tabs[rival].has_text(css("main header"), "Skip ")
-      [first, second][rival].send(skipping)
+      party.send(rival, skipping)
     }
   })
 }
 
 test "the countdown stays right if the server's time comes late, or not at all" {
   play_with_lag(5m, () => {
-    Duel { code, first, .. } = start_duel()
-    tab = first.open_tab("/hotels/{code}")
+    party = start_duel()
+    (first, _) = party.next_to_play()
+    tab = party.tab(first)
     tab.set_network(
       each(:late_reply(1500ms), :lost_request(99)),
       only: "/_calls/absence/server_time",

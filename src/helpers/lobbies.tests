@@ -1,5 +1,6 @@
 // A hotel before the deal, or as it looks to someone who has no seat. These go by a person and a
 // code, since the seats can still change.
+import test_tabs { BrowserTab }
 import server/scenarios { TestClient }
 import ../hotel_view { HotelView }
 import ../hotels
@@ -14,6 +15,11 @@ pub fn gather(people: [TestClient], name: Str = "The Ritz") -> Text {
 
 pub fn seen_by(person: TestClient, code: Str) -> HotelView {
   person.send(Server.hotel_view.get(code))
+}
+
+// Opens the hotel's page. To have it on another of their devices, name that as the `browser`.
+pub fn hotel_tab(person: TestClient, code: Str, browser: Str = "") -> BrowserTab {
+  person.open_tab("/hotels/{code}", browser)
 }
 
 pub fn names(person: TestClient, code: Str) -> List<Text> {

@@ -4,9 +4,11 @@
 // - "Before", which Ann ended by resigning to Cy.
 // - "Slow game", which was dealt to Bo, Ann and Cy, and is still waiting for Bo.
 // - "After", which Cy ended by resigning to Ann. She then resigned from "Slow game".
-import server/scenarios { TestClient, move_clock, start }
+import server/scenarios { move_clock, start }
 import ../hotels
 import ../main
+import ./accounts { signed_in }
+import ./party { Party }
 
 const journal: [u8] = embed "old_data.journal"
 
@@ -21,4 +23,7 @@ pub fn play_on_old_data(scene: fn()) {
   })
 }
 
-pub fn slow_game(bo: TestClient) -> Text { copy bo.send(Server.hotels.mine()).current[0].code }
+pub fn old_slow_game() -> Party {
+  players = ["bo", "ann", "cy"].map(name => signed_in(name))
+  Party { code: players[0].send(Server.hotels.mine()).current[0].code, players }
+}

@@ -1,16 +1,9 @@
 // Short games, whose notebooks, risks and near misses were worked out by hand.
-import test_tabs { BrowserTab }
-import server/scenarios { TestClient, wait }
 import ../../share/cards { Card }
-import ../../share/house_rules { CheckInRoom, LuckyNumber }
-import ../absence
-import ../dealing { game_seen_by, start_game }
+import ../../share/house_rules { LuckyNumber }
 import ../hand { Hand }
-import ../turns
-import ./accounts { joined }
-import ./stacked_deal { hand_with, play_with_hands }
-
-pub type Turns = List<(Card, CheckInRoom)>
+import ./party { Turns }
+import ./stacked_deal { hand_with }
 
 // Ann plays Bo. After the opening she holds Odd rooms, Staircase and Carousel.
 pub fn duel_hands(bos_numbers: [LuckyNumber; 3] = [27, 36, 49]) -> List<Hand> {
@@ -71,33 +64,3 @@ pub fn top_floor_hands() -> List<Hand> {
 }
 
 pub const top_floor_opening: Turns = [(:next_door, 3), (:elevator, 1), (:double, 1)]
-
-pub data Party { code: Text, players: List<TestClient> }
-
-// Deals these hands to Ann, Bo and so on, and runs a scene after these turns.
-pub fn play_after(hands: [Hand], turns: [(Card, CheckInRoom)], scene: fn(Party)) {
-  play_with_hands(hands, () => {
-    names = ["Ann", "Bo", "Cy", "Di", "Ed", "Flo"][..hands.size]
-    players = names.map(name => joined(name.lower_ascii(), name))
-    party = Party { code: start_game(players), players }
-    party.play(turns)
-    scene(party)
-  })
-}
-
-pub fn Party.play(self, turns: [(Card, CheckInRoom)]) {
-  for (card, room) in turns {
-    game = game_seen_by(@players[0], @code)
-    @players[game.current].send(Server.turns.play(@code, game.turn, card, room))
-  }
-}
-
-pub fn Party.skip(self, count: Int) {
-  for _ in 0..count {
-    wait(2m)
-    game = game_seen_by(@players[0], @code)
-    @players[(game.current + 1) % @players.size].send(Server.absence.skip(@code, game.turn))
-  }
-}
-
-pub fn Party.tab(self, seat: Int) -> BrowserTab { @players[seat].open_tab("/hotels/{@code}") }
