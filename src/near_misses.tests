@@ -1,9 +1,6 @@
 import server/scenarios { kill, start }
-import ../share/cards { Card }
-import ../share/house_rules { CheckInRoom }
-import ./game { Game, Move }
-import ./notebooks { Recorded }
-import ./helpers/party { Party, play_after }
+import ./helpers/party { Party, play_after, Turns }
+import ./helpers/recorded { drawn_numbers, Recorded, Step }
 import ./helpers/sample_games { close_game, close_hands, top_floor_hands, top_floor_opening }
 
 fn sent_to(party: Party, seat: Seat) -> List<NearMiss> { copy party.game(seat).my_near_misses }
@@ -49,65 +46,42 @@ test "room 51 is a near miss, unless the guest's owner has resigned" with scenar
 // ## Without a server
 
 // Seat 0 has these numbers, and plays against a rival who has none.
-fn near_misses_after(lucky: [LuckyNumber], turns: [(Card, CheckInRoom)]) -> List<NearMiss> {
-  var recorded = Recorded { game: Game(2, first: 0) }
-  for (card, room) in turns { recorded.play(Move { card, room }, [lucky.list()]) }
-  of_player(0, lucky, recorded.entries)
+fn near_misses_after(lucky: [LuckyNumber], turns: Turns) -> List<NearMiss> {
+  of_player(0, lucky, Recorded([lucky.list(), []], turns).entries)
 }
 
 test "a guest who checks out has no near miss, but a later one in that room can" {
-  turns: List<(Card, CheckInRoom)> = [
-    (:mirror, 1), (:elevator, 2), (:elevator, 1), (:elevator, 3), (:elevator, 4),
-  ]
+  turns: Turns = [(:mirror, 1), (:elevator, 2), (:elevator, 1), (:elevator, 3), (:elevator, 4)]
   expect near_misses_after([21, 22, 50], turns[..3]) == []
   expect near_misses_after([21, 22, 50], turns) == [NearMiss { entry: 5, room: 21, next_to: [22] }]
 }
 
 // The last card takes the player's guests to 29 and 30.
 test "a number that the same card uses gives no near miss" {
-  turns: List<(Card, CheckInRoom)> = [
+  turns: Turns = [
     (:mirror, 9), (:next_door, 5), (:neighbors, 8), (:next_door, 1), (:elevator, 1), (:elevator, 2),
   ]
   expect near_misses_after([29, 40, 50], turns) == []
   expect near_misses_after([31, 40, 50], turns) == [NearMiss { entry: 6, room: 30, next_to: [31] }]
 }
 
-// `choice` picks an empty room, or for a few values, a skip or a player who resigns first.
-data Step { card: Card, choice: u8 }
-
 // The model looks at the real game after each card, and never at the logbook.
 test "near misses match a plain model" (steps: [Step; 40], dealt: [LuckyNumber; 9]) {
-  lucky = List.filled_by(3, seat => {
-    Set.of(dealt[3 * seat..3 * seat + 3] + [50, 21, 23]).keys()[..3].list()
-  })
-
-  var recorded = Recorded { game: Game(3, first: 0) }, expected = List.filled(3, List<NearMiss>())
-  for Step { card, choice } in steps {
-    playing = recorded.game.still_playing()
-    if choice % 37 == 7 { recorded.resign(playing[Int(choice) % playing.size]) }
-    if recorded.game.is_over() { break }
-    if choice % 11 == 3 {
-      recorded.skip()
-      continue
-    }
-
-    empty: List<CheckInRoom> = guests.vacancies(guests.move_all(recorded.game.guests, card))
-    recorded.play(Move { card, room: empty.get(Int(choice) % max(empty.size, 1)) }, lucky)
-    game = copy recorded.game
-    for (room, seat) in game.guests
-        .map(guest => (guest.room.to_int() else never, guest.seat))
-        .sorted() {
+  lucky = drawn_numbers(dealt, spares: [50, 21, 23])
+  var recorded = Recorded(lucky), expected = List.filled(3, List<NearMiss>())
+  recorded.take_steps(steps, resigns_one_in: 37, so_far => {
+    game = so_far.game
+    placed = game.guests.map(guest => (guest.room.to_int() else never, guest.seat))
+    for (room, seat) in placed.sorted() {
       next_to = lucky[seat].sorted().filter(number => {
         (room - number).abs() == 1
           and not game.checked_out.any(guest => guest.seat == seat and guest.is_in(number))
       })
 
       if next_to.is_empty() or game.resigned.has(seat) { continue }
-      expected[seat].push(NearMiss { entry: recorded.entries.size, room, next_to })
+      expected[seat].push(NearMiss { entry: so_far.entries.size, room, next_to })
     }
-
-    if game.is_over() { break }
-  }
+  })
 
   for seat in 0..3 {
     expect of_player(seat, lucky[seat], recorded.entries) == expected[seat]

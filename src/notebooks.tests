@@ -1,11 +1,9 @@
 import server/scenarios { kill, start }
-import ../share/cards { Card }
-import ../share/house_rules { CheckInRoom }
 import ../share/notebook { Mark }
-import ./game { Move }
 import ./hotel_view
 import ./helpers/accounts { joined }
-import ./helpers/party { Party, play_after }
+import ./helpers/party { Party, play_after, Turns }
+import ./helpers/recorded { drawn_numbers, Recorded, Step }
 import ./helpers/sample_games { duel_hands, duel_opening, duel_sequel, trio_hands, trio_opening }
 
 fn marked(notebook: Notebook, mark: Mark) -> List<Int> {
@@ -65,60 +63,19 @@ test "only a player's own guests rule a room out, and only until they resign" wi
 
 // ## Without a server
 
-// A game with its logbook.
-pub data Recorded { game: Game, entries: List<Entry> = [] }
-
-pub fn Recorded.play(edit self, move: Move, lucky: [List<LuckyNumber>]) {
-  seat = @game.current
-  leavers = @game.play(move, lucky)
-  @entries.push(Entry {
-    number: @entries.size + 1,
-    seat,
-    event: :played(move.card, move.room, leavers),
-  })
-}
-
-pub fn Recorded.skip(edit self) {
-  @entries.push(Entry { number: @entries.size + 1, seat: @game.current, event: :skipped })
-  @game.end_turn()
-}
-
-pub fn Recorded.resign(edit self, seat: Seat) {
-  @game.resign(seat)
-  @entries.push(Entry { number: @entries.size + 1, seat, event: :resigned })
-}
-
-pub fn Recorded.notebooks(self) -> List<Notebook> { of_game(@game, @entries) }
-
 test "a guest who comes back down from room 60 rules out room 50" {
-  var recorded = Recorded { game: Game(2, first: 0) }
-  for card in [Card.mirror, :elevator, :double, :double, :staircase] {
-    recorded.play(Move { card, room: 5 }, [])
-  }
-
-  expect marked(recorded.notebooks()[0], :ruled_out) == [30, 50]
+  turns: Turns = [(:mirror, 5), (:elevator, 5), (:double, 5), (:double, 5), (:staircase, 5)]
+  expect marked(Recorded([[], []], turns).notebooks()[0], :ruled_out) == [30, 50]
 }
-
-// `choice` picks an empty room, or for a few values, a player who resigns first.
-data Step { card: Card, choice: u8 }
 
 // The model looks at the real game after each turn, and never at the logbook.
-test "notebooks match a plain model" (steps: [Step; 40], dealt: [LuckyNumber; 12]) {
-  lucky = List.filled_by(4, seat => {
-    Set.of(dealt[3 * seat..3 * seat + 3] + [48, 49, 50]).keys()[..3].list()
-  })
-
-  var recorded = Recorded { game: Game(4, first: 0) }, seen = List<Guest>()
-  for Step { card, choice } in steps {
-    playing = recorded.game.still_playing()
-    if choice % 23 == 7 { recorded.resign(playing[Int(choice) % playing.size]) }
-    if recorded.game.is_over() { return }
-
-    empty: List<CheckInRoom> = guests.vacancies(guests.move_all(recorded.game.guests, card))
-    recorded.play(Move { card, room: empty.get(Int(choice) % max(empty.size, 1)) }, lucky)
-    game = copy recorded.game
+test "notebooks match a plain model" (steps: [Step; 48], dealt: [LuckyNumber; 12]) {
+  lucky = drawn_numbers(dealt, spares: [48, 49, 50])
+  var recorded = Recorded(lucky), seen = List<Guest>()
+  recorded.take_steps(steps, resigns_one_in: 23, so_far => {
+    game = so_far.game
     seen += game.guests.filter(guest => not game.resigned.has(guest.seat))
-    for seat, notebook in recorded.notebooks() {
+    for seat, notebook in so_far.notebooks() {
       for room in 21..=50 {
         is_used = game.checked_out.any(guest => guest.seat == seat and guest.is_in(room))
         was_seen = seen.any(guest => guest.seat == seat and guest.is_in(room))
@@ -128,7 +85,5 @@ test "notebooks match a plain model" (steps: [Step; 40], dealt: [LuckyNumber; 12
 
       expect lucky[seat].all(number => notebook.mark(number) != :ruled_out)
     }
-
-    if game.is_over() { return }
-  }
+  })
 }

@@ -5,10 +5,10 @@ import ./hand { Hand }
 import ./hotel { Hotel }
 import ./lobby
 import ./main { play }
-import ./notebooks { Recorded }
 import ./helpers/accounts { joined }
 import ./helpers/lobbies { gather, seen_by }
 import ./helpers/party { start_with_robots }
+import ./helpers/recorded { numbers_in, Recorded }
 import ./helpers/sample_games { duel_hands, duel_opening, duel_sequel }
 
 with scenarios
@@ -43,11 +43,8 @@ test "robots play until it's a person's turn, even across a restart" {
 }
 
 test "a robot goes by the whole of the saved logbook" {
-  var db = State {}, recorded = Recorded { game: Game(2, first: 0) }
-  for (card, room) in duel_opening + duel_sequel {
-    recorded.play(Move { card, room }, duel_hands().map(hand => hand.lucky.list()))
-  }
-
+  var db = State {}
+  recorded = Recorded(numbers_in(duel_hands()), duel_opening + duel_sequel)
   for entry in recorded.entries { logbook.add(edit db, "ritz", entry.seat, entry.event) }
   for i in 0..46 { logbook.add(edit db, "ritz", i % 2, :skipped) }
   players = ["zeno", "bo"].map(id => Player { id, name: id, is_robot: id == "zeno" })

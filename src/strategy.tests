@@ -1,7 +1,8 @@
 import ./game { game_with, with_guests }
 import ./hand { Hand, random_hand }
-import ./notebooks { Recorded }
+import ./notebooks
 import ./helpers/party { Turns }
+import ./helpers/recorded { numbers_in, Recorded }
 import ./helpers/sample_games { duel_hands, duel_opening, duel_sequel, trio_hands, trio_opening }
 
 fn blank_notebooks() -> List<Notebook> { notebooks.of_game(game_with([]), []) }
@@ -19,11 +20,7 @@ test "a robot checks in where a lucky number is within reach" {
 
 // The card that a robot in the first seat plays after these turns.
 fn card_after(hands: [Hand], turns: Turns, held: [Card]) -> Card? {
-  var recorded = Recorded { game: Game(hands.size, first: 0) }
-  for (card, room) in turns {
-    recorded.play(Move { card, room }, hands.map(it => it.lucky.list()))
-  }
-
+  recorded = Recorded(numbers_in(hands), turns)
   choose(recorded.game, held, hands[0].lucky, recorded.notebooks())?.card
 }
 
@@ -63,15 +60,14 @@ test "a robot tells apart chances that round to the same percent" {
 test "robots only make legal moves, and their games have a winner" {
   count = each(2..7)
   for _ in 0..10 {
-    var recorded = Recorded { game: Game(count, first: 0) }
     var hands = List.filled_by(count, _ => random_hand())
-    lucky = hands.map(hand => hand.lucky.list())
+    var recorded = Recorded(numbers_in(hands))
     while not recorded.game.is_over() {
       edit hand = hands[recorded.game.current]
       move = choose(recorded.game, hand.cards(), hand.lucky, recorded.notebooks())
         else panic("a hand has cards")
       expect hand.play(move.card)
-      recorded.play(move, lucky)
+      recorded.play(move)
     }
 
     expect not recorded.game.winners().is_empty()
