@@ -5,7 +5,6 @@ import server/saved_state
 import server/scenarios { TestClient, becomes_true, kill, start, wait }
 import ./absence
 import ./dealing
-import ./hotel { Hotel, Player }
 import ./hotels
 import ./lobby
 import ./main { play }
@@ -14,6 +13,7 @@ import ./state { State }
 import ./helpers/accounts { joined }
 import ./helpers/lobbies { gather, hotel_tab, names, remove, seen_by }
 import ./helpers/party { start_game }
+import ./helpers/rows { lobby_with }
 
 with scenarios
 
@@ -60,9 +60,7 @@ test "someone who was removed isn't invited, until they're let back in" with tes
 // No mutation changes a member's name yet, so this edits the State.
 test "removal goes by the account, and not by its name" {
   var db = State {}
-  players = [Player { id: "ann", name: "Ann" }]
-  hotel = Hotel { name: "The Ritz", host_id: "ann", pace: :brisk, changed: Moment.epoch(), players }
-  db.hotels.insert("ritz", Hotel { ..hotel, removed: ["cy"] })
+  db.hotels.insert("ritz", lobby_with(["ann"], removed: ["cy"]))
   db.names.put("cy", "Cyrus")
   db.names.put("namesake", "Cy")
   expect lobby.take_seat(edit db, saved_state.fake_tx("cy", Moment.epoch()), "ritz") fails e
@@ -199,14 +197,14 @@ test "neither someone who gave up their seat nor a robot is kept out" {
 // Ann is the host, and each Friend is a place in `people`.
 type Friend = Int where 1 <= it <= 3
 
-type Step =
+type LobbyStep =
   | join(Friend)
   | leave(Friend)
   | remove(Friend)
   | let_back_in(Friend)
   | add_and_remove_robot
 
-test "a lobby agrees with a plain model, whoever comes and goes" (steps: [Step; 16]) {
+test "a lobby agrees with a plain model, whoever comes and goes" (steps: [LobbyStep; 16]) {
   set_time_limit(3m)
   play(() => {
     everyone: List<Text> = ["ann", "bo", "cy", "di"]

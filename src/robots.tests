@@ -9,6 +9,7 @@ import ./helpers/accounts { joined }
 import ./helpers/lobbies { gather, seen_by }
 import ./helpers/party { start_with_robots }
 import ./helpers/recorded { numbers_in, Recorded }
+import ./helpers/rows { lobby_with }
 import ./helpers/sample_games { duel_hands, duel_opening, duel_sequel }
 
 with scenarios
@@ -47,9 +48,7 @@ test "a robot goes by the whole of the saved logbook" {
   recorded = Recorded(numbers_in(duel_hands()), duel_opening + duel_sequel)
   for entry in recorded.entries { logbook.add(edit db, "ritz", entry.seat, entry.event) }
   for i in 0..46 { logbook.add(edit db, "ritz", i % 2, :skipped) }
-  players = ["zeno", "bo"].map(id => Player { id, name: id, is_robot: id == "zeno" })
-  hotel = Hotel { name: "The Ritz", host_id: "bo", pace: :brisk, changed: Moment.epoch(), players }
-  db.hotels.insert("ritz", Hotel { ..hotel, game: recorded.game })
+  db.hotels.insert("ritz", Hotel { ..lobby_with(["zeno", "bo"]), game: recorded.game })
 
   // Both cards take Bo's guest to a room that could be lucky, but Mirror's was ruled out long ago.
   hand = Hand { lucky: [31, 37, 44], deck: [:staircase, :mirror] }

@@ -5,15 +5,9 @@ import ../share/guests { Guest }
 import ../share/house_rules { LuckyNumber, Seat }
 import ./game { Game, game_with, Move, with_guests }
 import ./hotel { Player }
+import ./helpers/rows { lobby_with }
 
-fn anns_hotel() -> Hotel {
-  players = ["ann", "bo"].map(id => Player { id, name: id })
-  Hotel { name: "The Ritz", host_id: "ann", pace: :brisk, changed: Moment.epoch(), players }
-}
-
-fn lobby_with(seated: [Str], removed: List<Text>) -> Hotel {
-  Hotel { ..anns_hotel(), players: seated.map(id => Player { id, name: id }), removed }
-}
+fn anns_hotel() -> Hotel { lobby_with(["ann", "bo"]) }
 
 fn dealt_hotel() -> Hotel { Hotel { ..anns_hotel(), game: Game(2, first: 0) } }
 
@@ -40,12 +34,10 @@ fn entry(number: Int) -> Entry { Entry { number, seat: 0, event: :played(:double
 
 // It's the robot's turn, and Cy has resigned.
 fn robots_hotel() -> Hotel {
-  players = ["zeno", "ann", "bo", "cy"].map(id => Player { id, name: id, is_robot: id == "zeno" })
   var game = Game(4, first: 0)
   game.resign(3)
   Hotel {
-    ..anns_hotel(),
-    players,
+    ..lobby_with(["zeno", "ann", "bo", "cy"]),
     game,
     resigned_at: Map.of([Seat(3)], it => (it, Moment.epoch())),
   }
