@@ -6,7 +6,9 @@ import ./hotels
 import ./lobby
 import ./main { play }
 import ./helpers/accounts { joined }
-import ./helpers/party { Party, start_duel, start_game, start_with_robots }
+import ./helpers/party { Party, play_after, start_duel, start_game, start_with_robots }
+import ./helpers/sample_games { duel_hands }
+import ./helpers/stacked_deal { hand_with }
 
 with scenarios
 
@@ -126,5 +128,65 @@ test "a player watches the clock run out, skips their rival, and then resigns" w
     waiting.click("Resign from the game")
     expect becomes_true(2s, () => late.is_visible("Nobody wins"))
     expect not late.is_visible("Ring the bell")
+  })
+}
+
+test "the hotel closes after 1,000 turns, even if every one is skipped" with test_tabs {
+  set_time_limit(3m)
+  play_after(duel_hands(), [], party => {
+    party.skip(999)
+    tab = party.tab(0)
+    expect tab.texts(css("h1")) == ["Bo's turn"]
+    tab.close()
+
+    party.skip(1)
+    ended = party.tab(0)
+    expect ended.texts(css("h1")) == ["Nobody wins"]
+    expect ended.texts(css(".finale h2")) == ["The hotel has closed after 1,000 turns"]
+    ended.visit("/")
+    expect ended.is_visible("Recent stays")
+    expect ended.texts(css(".past + .listing .badge")) == ["Nobody wins"]
+  })
+}
+
+test "a player can think better of resigning, and if they do resign, both pages say so"
+    with test_tabs {
+  play_after(duel_hands(), [], party => {
+    (anns, bos) = (party.tab(0), party.tab(1))
+    bos.click("Resign")
+    bos.click("Cancel")
+    wait(1s)
+    expect party.game().resigned.is_empty()
+
+    bos.click("Resign")
+    bos.click("Resign from the game")
+    for (tab, line) in [(anns, "Bo resigned."), (bos, "You resigned.")] {
+      expect becomes_true(2s, () => tab.texts(css("h1")) == ["Nobody wins"])
+      expect tab.texts(css(".finale h2")) == ["Too few people are left to play"]
+      expect tab.texts(css(".logbook li")) == [line]
+    }
+  })
+}
+
+test "on a phone the last card is told above the hotel, until a turn is skipped" with test_tabs {
+  set_time_limit(2m)
+  hands = [hand_with([31, 37, 44], [:odd_rooms]), hand_with([27, 36, 49], [])]
+  play_after(hands, [], party => {
+    (anns, bos) = (party.tab(0), party.tab(1))
+    for tab in [anns, bos] { tab.resize(360, 800) }
+    anns.click(css("[data-card=odd_rooms]"))
+    anns.click("Check into room 8")
+    anns.click("Ring the bell")
+    for (tab, who) in [(anns, "You"), (bos, "Ann")] {
+      line = "{who} played Odd rooms. Everyone doubles their room number, less one."
+      expect becomes_true(2s, () => tab.is_visible(line))
+      expect tab.bounding_box(css(".last-card")).y < tab.bounding_box(css(".building")).y
+    }
+
+    wait(2m)
+    expect becomes_true(2s, () => anns.is_visible("Skip Bo's turn"))
+    anns.click("Skip Bo's turn")
+    expect anns.count(css(".last-card")) == 0
+    expect anns.texts(css(".logbook li"))[0] == "Bo ran out of time."
   })
 }

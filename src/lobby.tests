@@ -83,3 +83,39 @@ test "a friend finds a hotel by its code, until the host closes it" with test_ta
     expect becomes_true(2s, () => friend.is_visible(gone))
   })
 }
+
+test "a lobby tells each person how things stand, from an empty table to the deal" with test_tabs {
+  play(() => {
+    (ann, bo) = (joined("ann", "Ann"), joined("bo", "Bo"))
+    code = gather([ann])
+    (host, friend) = (hotel_tab(ann, code), hotel_tab(bo, code))
+    expect host.is_visible("You need a rival. Wait here for your friends, or add a robot.")
+    friend.click("Take a seat")
+    expect friend.is_visible("Waiting for the host to deal.")
+    wait(1s)
+    friend.click("Give up my seat")
+    for words in ["You're invited to", "Players (1 of 6)", "Take a seat"] {
+      expect friend.is_visible(words)
+    }
+
+    for _ in 0..5 {
+      wait(1s)
+      host.click("Add a robot")
+    }
+
+    expect host.is_disabled("Add a robot")
+    expect becomes_true(2s, () => friend.is_visible("Every seat is taken."))
+
+    wait(1s)
+    host.click("Deal the lucky numbers")
+    expect host.texts(css(".scores strong")) == [
+      "Ann (you)", "Cantor (robot)", "Noether (robot)", "Gödel (robot)", "Germain (robot)",
+      "Zeno (robot)",
+    ]
+
+    too_late = "This game has already begun. Ask the host to invite you to the next one."
+    expect becomes_true(2s, () => friend.is_visible(too_late))
+    visitor = open_tab("/hotels/{code}", browser: "phone")
+    expect visitor.is_visible("Sign in or create an account, and you'll go straight to this hotel.")
+  })
+}

@@ -1,9 +1,10 @@
-import test_tabs
-import server/scenarios { anonymous, checkpoint }
+import test_tabs { css, open_tab }
+import server/scenarios { anonymous, checkpoint, wait }
 import ./main { play }
 import ./people
 import ./reset
-import ./helpers/accounts { id_of, invited, mailed_code, signed_in }
+import ./helpers/accounts { id_of, invited, joined, mailed_code, sign_in_by_form, signed_in }
+import ./helpers/party { start_game }
 
 test "an admin invites someone as staff, demotes them, and disables them"
     with scenarios, test_tabs {
@@ -42,5 +43,41 @@ test "an admin can disable another, even the first, but not themselves" with sce
     ann.send(Server.people.set_disabled(id_of(ann, "admin"), true))
     expect first.send(Server.people.list()) fails e and e.kind is :signed_out
     expect ann.send(Server.people.set_disabled(ann_id, true)) fails e and e.kind is :forbidden
+  })
+}
+
+test "deleting an invitation ends its link and frees its address" with scenarios, test_tabs {
+  play(() => {
+    (office, since) = (signed_in("admin").open_tab("/people"), checkpoint())
+    office.type("Their name", "Di")
+    office.type("Their email", "di@example.com")
+    office.click("Invite")
+    expect office.texts(css(".list small")) == ["admin", "member, invited"]
+    link_code = mailed_code("di", since)
+
+    office.click("Delete di@example.com")
+    expect office.texts(css(".list small")) == ["admin"]
+    expect anonymous().send(Server.reset.set_password(link_code, "a-password")) fails e
+      and e.message == "This link has been used or has expired."
+
+    wait(5m)
+    expect Text(joined("di", "Di").send(Server.account.my_name())) == "Di"
+  })
+}
+
+test "someone who is disabled and then enabled has their password and their seat"
+    with scenarios, test_tabs {
+  play(() => {
+    code = start_game([joined("di", "Di"), joined("bo", "Bo")]).code
+    (office, tab) = (signed_in("admin").open_tab("/people"), open_tab("/", browser: "phone"))
+    office.click("Disable di@example.com")
+    sign_in_by_form(tab, "di", "a-password")
+    expect tab.is_visible("That account has been disabled.")
+
+    wait(1s)
+    office.click("Enable di@example.com")
+    sign_in_by_form(tab, "di", "a-password")
+    tab.visit("/hotels/{code}")
+    expect tab.texts(css(".scores strong")) == ["Di (you)", "Bo"] and tab.is_visible("Resign")
   })
 }

@@ -1,10 +1,11 @@
 import tasks
 import test_tabs { css }
 import server/scenarios { becomes_true, wait }
+import ./dealing
 import ./main { play }
 import ./helpers/accounts { joined }
 import ./helpers/lobbies { seen_by }
-import ./helpers/party { start_duel, start_with_robots }
+import ./helpers/party { Party, start_duel, start_with_robots }
 
 with scenarios
 
@@ -55,5 +56,24 @@ test "a player is told that a friend is waiting for a rematch, and joins them" w
     wait(1s)
     other.click("Join {name}'s rematch")
     expect other.address() == eager.address() and other.count(css("li strong")) == 2
+  })
+}
+
+test "a game at leisure counts down in hours, and its rematch has its name and pace"
+    with test_tabs {
+  play(() => {
+    (ann, bo) = (joined("ann", "Ann"), joined("bo", "Bo"))
+    code = ann.send(Server.hotels.open("The Savoy", :leisurely))
+    bo.send(Server.lobby.join(code))
+    ann.send(Server.dealing.deal(code))
+    party = Party { code, players: [ann, bo] }
+    wait(90m + 30s)
+    expect party.tab(0).texts(css("[role=timer]")) == ["22 h 29 min"]
+
+    party.resign(1)
+    tab = party.tab(1)
+    tab.click("Play again")
+    expect tab.texts(css("h1")) == ["The Savoy"] and tab.is_visible("Close the hotel")
+    expect tab.has_text(css(".marquee"), "At leisure: a day a turn")
   })
 }
