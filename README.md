@@ -35,7 +35,7 @@ The proofs are about the server, and the rules that it shares with the page. Wha
 - It saves what the rules of play give for each seat's own lucky numbers, restarts the clock, records the move and its checkouts, and puts the card at the bottom of the deck. It saves nothing else.
 - A robot chooses a card that it holds, and a legal room.
 
-**The saved rules,** which hold for every change, even by code that's added later (src/state.stet)
+**The saved rules,** which hold for every change, even by code that's added later (src/saved_rules/)
 - Every person's name that's newly saved has passed the check for "You". Which spellings that check catches is only tested.
 - Only the host closes a hotel, adds or removes someone else, or deals. Anyone else can only take the next free seat for themselves, or give up their own. A hotel is dealt once, and its game begins empty, with a hand for each player.
 - A person whom the host removes is kept out of that hotel, and nobody else is. Nobody who is kept out gets a seat there as a person, by any way in. A new hotel keeps nobody out.
@@ -109,7 +109,7 @@ test/longest_game.py also plays 1,000 turns on the built server, and compares ea
 ## Where things are
 
 - share/ has the cards, the rooms and the risks, which the server and the page both use. share/names.stet says how a name is shown.
-- src/game.stet has the rules of play, src/state.stet what's saved, src/fair_play.stet how a saved game may change, and src/access.stet who may do what. src/notebooks.stet works out the notebooks, and src/near_misses.stet the near misses. Both follow guests with src/stays.stet.
+- src/game.stet has the rules of play, src/state.stet what's saved, src/saved_rules/ how that may change, and src/access.stet who may do what. src/notebooks.stet works out the notebooks, and src/near_misses.stet the near misses. Both follow guests with src/stays.stet.
 - site/src/ is the page, which starts in app.stet.
 
 The page uses Stet's look, icons, avatars, dialogs, toasts and tooltips. It leaves out extra/data_table, since the players, the scores and the logbook are short lists whose order is fixed, and extra/zoomable, since the whole hotel fits a phone.

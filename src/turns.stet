@@ -8,6 +8,7 @@ import ./access
 import ./game { Game, Move }
 import ./hotel { Hotel }
 import ./logbook
+import ./saved_rules/hand_rules
 import ./state { State }
 import ./turn_spec { may_play, records_turn, saves_game, spends_card }
 
@@ -66,7 +67,7 @@ fn spend_card(edit db: State, player_id: Str, code: Str, card: Card) {
   spec key = (code, player_id)
   claim identical(db, State { ..old db, hands: db.hands })
   claim db.hands.differs_only_at(old db.hands, key)
-  claim state.keeps_its_luck((old db).hands.row(key), db.hands.row(key))
+  claim hand_rules.keeps_its_luck((old db).hands.row(key), db.hands.row(key))
   claim succeeds == (turn_spec.hand_of(old db, code, player_id)?.holds(card) == true)
   claim if succeeds { spends_card(old db, db, player_id, code, card) }
 
