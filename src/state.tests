@@ -118,6 +118,8 @@ fn resign(edit db: State, code: Str, seat: Seat) {
   logbook.add(edit db, code, seat, :resigned)
 }
 
+// ## Names
+
 test "only staff can set someone else's name" {
   expect is_allowed("ann", current => current.names.put("ann", "Ann"))
   expect not is_allowed("bo", current => current.names.put("ann", "Ann"))
@@ -139,6 +141,8 @@ test "nobody is newly named You, in any capitals and with any spaces around it" 
 
   expect is_allowed("ann", db => db.names.put("ann", "{name}Li"))
 }
+
+// ## The lobby
 
 test "only its one host opens or closes a hotel" {
   user = each("ann", "bo")
@@ -175,6 +179,34 @@ test "a friend can't change a hotel's name, pace or order, sit twice or pass for
     == "only the host changes more than their own seat"
 }
 
+test "nobody is seated in more hotels than a day allows" {
+  // Cy has finished this many games, which all ended `elapsed` ago.
+  (finished, elapsed) = (each(299, 300), each(23h, 24h))
+  players = anns_hotel().players + [Player { id: "cy", name: "Cy" }]
+  var before = State {}
+  before.hotels.insert("ritz", anns_hotel())
+  for i in 0..finished {
+    before.hotels.insert("{i}", Hotel { ..won_hotel(), players: players[1..] })
+  }
+
+  // Cy joins Ann's hotel, or opens another.
+  (code, hotel) = each(
+    ("ritz", Hotel { ..anns_hotel(), players }),
+    ("savoy", Hotel { ..anns_hotel(), host_id: "cy", players: players[2..] }),
+  )
+  var after = copy before, tx = saved_state.fake_tx("cy", Moment.epoch() + elapsed, 0)
+  after.hotels.put(code, hotel)
+  saved_state.run_rules(before, after, edit tx)
+  if finished == 300 and elapsed == 23h {
+    expect tx.broken_rule.map(rule => "{rule}")
+      == "nobody is seated in more hotels than a day allows"
+  } else {
+    expect tx.broken_rule is none
+  }
+}
+
+// ## Removal
+
 test "nobody who is kept out gets a seat, even from the host or as they're let back in" {
   hotel = lobby_with(["ann", "bo", "cy"], removed: each(["cy"], []))
   expect rule_broken_by(each("ann", "cy"), db => db.hotels.put("carlton", hotel))
@@ -204,31 +236,7 @@ test "just the people who were removed are kept out" {
     == "just the people who were removed are kept out"
 }
 
-test "nobody is seated in more hotels than a day allows" {
-  // Cy has finished this many games, which all ended `elapsed` ago.
-  (finished, elapsed) = (each(299, 300), each(23h, 24h))
-  players = anns_hotel().players + [Player { id: "cy", name: "Cy" }]
-  var before = State {}
-  before.hotels.insert("ritz", anns_hotel())
-  for i in 0..finished {
-    before.hotels.insert("{i}", Hotel { ..won_hotel(), players: players[1..] })
-  }
-
-  // Cy joins Ann's hotel, or opens another.
-  (code, hotel) = each(
-    ("ritz", Hotel { ..anns_hotel(), players }),
-    ("savoy", Hotel { ..anns_hotel(), host_id: "cy", players: players[2..] }),
-  )
-  var after = copy before, tx = saved_state.fake_tx("cy", Moment.epoch() + elapsed, 0)
-  after.hotels.put(code, hotel)
-  saved_state.run_rules(before, after, edit tx)
-  if finished == 300 and elapsed == 23h {
-    expect tx.broken_rule.map(rule => "{rule}")
-      == "nobody is seated in more hotels than a day allows"
-  } else {
-    expect tx.broken_rule is none
-  }
-}
+// ## The deal
 
 test "only the host deals, and that fixes the seats" {
   rule = "only the host deals, and that fixes the seats"
@@ -239,6 +247,16 @@ test "only the host deals, and that fixes the seats" {
   reseated = Hotel { ..dealt_hotel(), players: anns_hotel().players.reversed() }
   expect rule_broken_by("ann", db => db.hotels.put("plaza", reseated)) == rule
 }
+
+test "a game begins empty, with a hand for each player" {
+  rule = "a game begins empty, with a hand for each player"
+  expect rule_broken_by("ann", db => deal(edit db, dealt_hotel(), to: ["ann"])) == rule
+  for game in [game_with([(0, 11)]), Game(3, first: 0), Game(2, first: 2)] {
+    expect rule_broken_by("ann", db => deal(edit db, Hotel { ..anns_hotel(), game })) == rule
+  }
+}
+
+// ## Who may play, skip or resign
 
 test "only the player whose turn it is moves the guests" {
   expect is_allowed("ann", db => play_first(edit db, "plaza"))
@@ -262,17 +280,6 @@ test "a turn is only skipped once it's late, and by a rival who is still playing
   }
 }
 
-test "a turn's clock starts with it, and is left alone" {
-  rule = "a turn's clock starts with it, and is left alone"
-  expect rule_broken_by("bo", elapsed: 3m, db => skip_first(edit db, "plaza", 1m)) == rule
-  for hotel in [
-    Hotel { ..dealt_hotel(), changed: Moment.epoch() + 1m },
-    Hotel { ..dealt_hotel(), pace: :leisurely },
-  ] {
-    expect rule_broken_by("ann", elapsed: 1m, db => db.hotels.put("plaza", hotel)) == rule
-  }
-}
-
 test "players resign only for themselves, and for good" {
   rule = "players resign only for themselves, and for good"
   expect is_allowed("bo", db => resign(edit db, "tesla", 2))
@@ -286,6 +293,8 @@ test "a game that's over never changes" {
   expect rule_broken_by("bo", db => resign(edit db, "astor", 1))
     == "a game that's over never changes"
 }
+
+// ## The logbook
 
 test "the record of a turn is never changed" {
   rule = "the record of a turn is never changed"
@@ -354,6 +363,19 @@ test "only what happened is recorded" {
   expect broken == rule
 }
 
+// ## Times
+
+test "a turn's clock starts with it, and is left alone" {
+  rule = "a turn's clock starts with it, and is left alone"
+  expect rule_broken_by("bo", elapsed: 3m, db => skip_first(edit db, "plaza", 1m)) == rule
+  for hotel in [
+    Hotel { ..dealt_hotel(), changed: Moment.epoch() + 1m },
+    Hotel { ..dealt_hotel(), pace: :leisurely },
+  ] {
+    expect rule_broken_by("ann", elapsed: 1m, db => db.hotels.put("plaza", hotel)) == rule
+  }
+}
+
 const dated = "a player's game is dated as it finishes, and for good"
 
 test "a resignation is dated at its own time, and not at its turn's" {
@@ -376,6 +398,8 @@ test "the date of a resignation, or of a game's end, never changes" {
   expect rule_broken_by("ann", elapsed: 1m, db => db.hotels.put(code, hotel)) == dated
 }
 
+// ## Hands
+
 test "nobody's lucky numbers ever change" {
   rule = "nobody's lucky numbers ever change"
   expect is_allowed("ann", db => db.hands.put(("plaza", "ann"), hand_for("ann")))
@@ -396,12 +420,4 @@ test "a hand changes only by the deal and its owner's turns" {
   })
 
   expect broken == rule
-}
-
-test "a game begins empty, with a hand for each player" {
-  rule = "a game begins empty, with a hand for each player"
-  expect rule_broken_by("ann", db => deal(edit db, dealt_hotel(), to: ["ann"])) == rule
-  for game in [game_with([(0, 11)]), Game(3, first: 0), Game(2, first: 2)] {
-    expect rule_broken_by("ann", db => deal(edit db, Hotel { ..anns_hotel(), game })) == rule
-  }
 }
