@@ -2,9 +2,9 @@
 // it was after each turn, and doesn't follow guests as the code does.
 import ../share/house_rules { LuckyNumber, Seat }
 import ./game { Game }
+import ./history { History, is_unused_number }
 import ./logbook { Entry }
 import ./near_misses { NearMiss }
-import ./notebook_spec { History, is_unused_number }
 
 // The entries tell of the whole game from its deal, which gave this seat these numbers.
 pub spec fn is_whole_game(

@@ -3,9 +3,9 @@
 import ../share/guests { Guest, unused }
 import ../share/house_rules { highest_lucky, lowest_lucky, LuckyNumber, Seat }
 import ./game { Game, Move }
+import ./history { History, is_step }
 import ./logbook { Entry }
 import ./near_miss_spec { are_in_order, is_true_of, is_whole_game, really_happened }
-import ./notebook_spec { History, is_step }
 import ./stays { highest_return, Stay }
 
 // The card in the logbook entry with this number left a guest in `room`. `next_to` has the unused

@@ -4,8 +4,9 @@ import ../share/guests { Guest, unused }
 import ../share/house_rules { LuckyNumber, Seat }
 import ../share/notebook { all_lucky_numbers, Notebook }
 import ./game { Game, Move }
+import ./history { History, is_step, is_unused_number }
 import ./logbook { Entry }
-import ./notebook_spec { History, is_step, is_unused_number, never_mislead }
+import ./notebook_spec { never_mislead }
 import ./stays { Stay }
 
 // Returns one for each seat, in order. `entries` is the game's whole logbook, oldest first.

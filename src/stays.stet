@@ -4,7 +4,7 @@ import ../share/guests { Guest, move_all }
 import ../share/house_rules { LuckyNumber, Seat }
 import ../share/rooms
 import ./game { Game, Move }
-import ./notebook_spec { is_unused_number }
+import ./history { is_unused_number }
 
 // No card brings a guest back from above this room, so only a few need following in any game.
 pub const highest_return = 60
