@@ -109,7 +109,7 @@ test/longest_game.py also plays 1,000 turns on the built server, and compares ea
 ## Where things are
 
 - share/ has the cards, the rooms and the risks, which the server and the page both use. share/names.stet says how a name is shown.
-- src/game.stet has the rules of play, src/state.stet what's saved, src/saved_rules/ how that may change, and src/access.stet who may do what. src/notebooks.stet works out the notebooks, and src/near_misses.stet the near misses. Both follow guests with src/stays.stet.
+- src/game.stet has the rules of play, src/state.stet what's saved, src/saved_rules/ how that may change, and src/access.stet who may do what. src/notebooks.stet works out the notebooks, and src/near_misses.stet the near misses. Both follow guests with src/tracker.stet.
 - site/src/ is the page, which starts in app.stet.
 
 The page uses Stet's look, icons, avatars, dialogs, toasts and tooltips. It leaves out extra/data_table, since the players, the scores and the logbook are short lists whose order is fixed, and extra/zoomable, since the whole hotel fits a phone.

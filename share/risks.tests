@@ -14,8 +14,8 @@ test percent_of {
   4060, 4060  => 100
 }
 
-fn placed(stays: [(Int, Int)]) -> List<Guest> {
-  stays.map(((seat, room)) => Guest { arrived: room, seat, room: rooms.numbered(room) })
+fn placed(occupants: [(Int, Int)]) -> List<Guest> {
+  occupants.map(((seat, room)) => Guest { arrived: room, seat, room: rooms.numbered(room) })
 }
 
 fn notebook_of(seat: Seat, ruled_out: [LuckyNumber]) -> Notebook {
@@ -68,14 +68,14 @@ fn Rival.checkouts(self) -> Int {
 }
 
 test "a risk matches a count of every possible deal" (rivals: [Rival; 3]) {
-  var notebooks = List<Notebook>(), stays = List<(Int, Int)>(), deals = [(false, false)].list()
+  var notebooks = List<Notebook>(), occupants = List<(Int, Int)>(), deals = [(false, false)].list()
   for seat, rival in rivals {
     possible = List.filled_by(rival.reached.size, i => LuckyNumber(22 + 7 * seat + i))
     notebooks.push(Notebook { seat, used: if rival.has_checked_out { [50] } else { [] }, possible })
 
     // The other rooms get a guest too, but it's someone else's.
     for i, room in possible {
-      stays.push((if rival.reached[i] { seat } else { 5 }, room - 1))
+      occupants.push((if rival.reached[i] { seat } else { 5 }, room - 1))
     }
 
     deals = deals.flat_map(((checks_out, wins)) => {
@@ -83,7 +83,7 @@ test "a risk matches a count of every possible deal" (rivals: [Rival; 3]) {
     })
   }
 
-  risk = of_card(:next_door, placed(stays), notebooks)
+  risk = of_card(:next_door, placed(occupants), notebooks)
   expect risk.checks_out == Chance { ways: deals.count(deal => deal.0), out_of: deals.size }
   expect risk.wins == Chance { ways: deals.count(deal => deal.1), out_of: deals.size }
 }

@@ -2,11 +2,11 @@
 // cover any game. They name unused lucky numbers, and are for that player's eyes only.
 import ../share/guests { Guest, unused }
 import ../share/house_rules { highest_lucky, lowest_lucky, LuckyNumber, Seat }
-import ./game { Game, Move }
-import ./history { History, is_step }
+import ./game { Game }
+import ./history { History }
 import ./logbook { Entry }
 import ./near_miss_spec { are_in_order, is_true_of, is_whole_game, really_happened }
-import ./stays { highest_return, Stay }
+import ./tracker { Tracker }
 
 // The card in the logbook entry with this number left a guest in `room`. `next_to` has the unused
 // lucky numbers on either side of it, lowest first.
@@ -23,78 +23,56 @@ pub fn of_player(seat: Seat, lucky: [LuckyNumber], entries: [Entry]) -> List<Nea
     }
   }
 
-  var found = List<NearMiss>(), watch = Watch { seat }
+  var found = List<NearMiss>(), tracker = Tracker { seat }, checked_out = List<Guest>()
   for done, entry in entries {
-    invariant every history: History {
-      if is_whole_game(history, entries, seat, lucky) {
-        watch.agrees_with(history.games[done]) and are_in_order(found) and every miss: NearMiss {
-          found.has(miss) == (miss.entry <= done and really_happened(miss, seat, history, entries))
-        }
-      }
-    }
+    invariant tracker.seat == seat and tracker.has_followed(entries, done)
+    invariant are_right_so_far(found, checked_out, seat, lucky, entries, done)
 
-    spec earlier = watch
-    watch.follow(entry)
-    prove every history: History {
-      if is_whole_game(history, entries, seat, lucky) { watch.agrees_with(history.games[done + 1]) }
-    } by {
-      if is_whole_game(history, entries, seat, lucky) {
-        watch.keeps_up(earlier, entry, history.games[done], history.games[done + 1], history.lucky)
-      }
-    }
+    spec earlier = tracker
+    tracker.follow(entry)
+    proof tracker.keeps_up(earlier, entries, done)
 
-    if entry.event is :played(_, _, _) { found += watch.near_misses(entry.number, lucky) }
+    if entry.event is :played(_, _, leavers) {
+      checked_out.extend(leavers)
+      found += after_card(entry.number, tracker, checked_out, lucky)
+    }
   }
 
   found
 }
 
-type Watch {
-  seat: Seat,
-  followed: List<Stay> = [],  // This seat's guests who could still check out.
-  checked_out: List<Guest> = [],
-}
-
-fn Watch.follow(edit self, entry: Entry) {
-  claim @comes_after(old self, entry)
-
-  match entry.event {
-    :skipped => {}
-    :resigned => if entry.seat == @seat { @followed.clear() }
-    :played(card, room, leavers) => {
-      @followed = @followed.filter_map(stay => stay.after(card, leavers))
-      @checked_out.extend(leavers)
-      if entry.seat == @seat and room is some(number) {
-        @followed.push(Stay { seat: @seat, room: number })
-      }
-    }
-  }
-}
-
-fn Watch.near_misses(self, entry: Int, lucky: [LuckyNumber]) -> List<NearMiss> {
+// The near misses of the guests where that entry's card has left them.
+fn after_card(
+  entry: Int,
+  tracker: Tracker,
+  checked_out: [Guest],
+  lucky: [LuckyNumber],
+) -> List<NearMiss> {
   claim are_in_order(result)
   claim every game: Game {
     every dealt: List<List<LuckyNumber>> {
-      if @agrees_with(game) and dealt.get(@seat) is some(own) and own == lucky {
+      if agrees_with(game, dealt, tracker, checked_out)
+          and dealt.get(tracker.seat) is some(own)
+          and own == lucky {
         every miss: NearMiss {
-          result.has(miss) == (miss.entry == entry and is_true_of(miss, @seat, game, dealt))
+          result.has(miss) == (miss.entry == entry and is_true_of(miss, tracker.seat, game, dealt))
         }
       }
     }
   }
 
-  left = unused(lucky, @seat, @checked_out)
+  left = unused(lucky, tracker.seat, checked_out)
   var found = List<NearMiss>()
   for room in lowest_lucky - 1..=highest_lucky + 1 {
     invariant are_in_order(found) and every miss: NearMiss {
       found.has(miss)
         == (miss.entry == entry
           and miss.room < room
-          and @followed.has(Stay { seat: @seat, room: miss.room })
+          and tracker.occupied.has(miss.room)
           and names_its_neighbors(miss, left))
     }
 
-    if not @followed.has(Stay { seat: @seat, room }) { continue }
+    if not tracker.occupied.has(room) { continue }
     next_to = [room - 1, room + 1].filter(side => left.any(number => number == side))
     if not next_to.is_empty() { found.push(NearMiss { entry, room, next_to }) }
   }
@@ -104,54 +82,33 @@ fn Watch.near_misses(self, entry: Int, lucky: [LuckyNumber]) -> List<NearMiss> {
 
 // ## Why the near misses are just those that happened
 
-// It has the game's checkouts, and just the guests of its seat's who could still check out.
-spec fn Watch.agrees_with(self, game: Game) -> Bool {
-  @checked_out == game.checked_out and every stay: Stay {
-    @followed.has(stay)
-      == (stay.seat == @seat and stay.room <= highest_return and stay.is_real(game))
-  }
-}
-
-spec fn Watch.comes_after(self, earlier: Watch, entry: Entry) -> Bool {
-  @seat == earlier.seat and match entry.event {
-    :skipped => self == earlier
-    :resigned => self
-      == if entry.seat == @seat { Watch { ..earlier, followed: [] } } else { earlier }
-    :played(card, room, leavers) => @checked_out == earlier.checked_out + leavers
-      and every stay: Stay {
-        is_new = entry.seat == @seat
-          and stay.seat == @seat
-          and room is some(number)
-          and stay.room == number
-        @followed.has(stay)
-          == (is_new
-            or (stay.room <= highest_return
-              and any was in earlier.followed { stay.has_come_from(was, card, leavers) }))
-      }
-  }
-}
-
-proof fn Watch.keeps_up(
-  self,
-  earlier: Watch,
-  entry: Entry,
-  before: Game,
-  after: Game,
-  lucky: [List<LuckyNumber>],
-) {
-  require @comes_after(earlier, entry) and is_step(before, entry, after, lucky)
-  require earlier.agrees_with(before)
-  claim @agrees_with(after)
-
-  if entry.event is :played(card, room, leavers) {
-    prove every stay: Stay {
-      if stay.room <= highest_return {
-        stay.is_real(after) == stay.is_left_by(before, Move { card, room }, leavers)
-      }
-    } by {
-      stay.follows_play(before, Move { card, room }, leavers, after, lucky)
+// These are the near misses and the checkouts of that many entries.
+spec fn are_right_so_far(
+  found: [NearMiss],
+  checked_out: [Guest],
+  seat: Seat,
+  lucky: [LuckyNumber],
+  entries: [Entry],
+  done: Int,
+) -> Bool {
+  every history: History {
+    if is_whole_game(history, entries, seat, lucky) {
+      checked_out == history.games[done].checked_out
+        and are_in_order(found)
+        and every miss: NearMiss {
+          found.has(miss) == (miss.entry <= done and really_happened(miss, seat, history, entries))
+        }
     }
   }
+}
+
+spec fn agrees_with(
+  game: Game,
+  dealt: [List<LuckyNumber>],
+  tracker: Tracker,
+  checked_out: [Guest],
+) -> Bool {
+  checked_out == game.checked_out and tracker.is_sound(game, dealt) and tracker.is_complete(game)
 }
 
 spec fn names_its_neighbors(miss: NearMiss, left: [LuckyNumber]) -> Bool {
