@@ -25,7 +25,6 @@ pub fn of_player(seat: Seat, lucky: [LuckyNumber], entries: [Entry]) -> List<Nea
 
   var found = List<NearMiss>(), tracker = Tracker { seat }, checked_out = List<Guest>()
   for done, entry in entries {
-    invariant tracker.seat == seat and tracker.has_followed(entries, done)
     invariant are_right_so_far(found, checked_out, seat, lucky, entries, done)
 
     spec earlier = tracker

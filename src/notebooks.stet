@@ -28,7 +28,6 @@ fn rooms_visited(seat: Seat, entries: [Entry]) -> Set<LuckyNumber> {
 
   var tracker = Tracker { seat }, visited = Set<LuckyNumber>()
   for done, entry in entries {
-    invariant tracker.seat == seat and tracker.has_followed(entries, done)
     invariant are_unlucky(visited, seat, entries, done)
 
     spec earlier = tracker
