@@ -20,7 +20,7 @@ export mutation skip(_user: User, edit db: State, edit tx: Tx, code: Text, turn:
 
   logbook.add(edit db, code, game.current, :skipped)
   game.end_turn()
-  db.hotels.put(code, Hotel { ..playing.hotel, game, changed: tx.now })
+  db.hotels.put(code, Hotel { ..playing.hotel, game, stage_began: tx.now })
 }
 
 export mutation resign(_user: User, edit db: State, edit tx: Tx, code: Text) {
@@ -29,7 +29,10 @@ export mutation resign(_user: User, edit db: State, edit tx: Tx, code: Text) {
   game.resign(playing.seat)
   if game.still_playing().all(seat => hotel.players[seat].is_robot) { game.abandon() }
 
-  if game.turn != playing.game.turn or game.is_over() { hotel.changed = tx.now }
+  // Resigning out of turn leaves the current player's clock running, unless it ends the game. That
+  // begins the last stage, whose time is when the others finished.
+  passes_turn_on = game.turn != playing.game.turn
+  if passes_turn_on or game.is_over() { hotel.stage_began = tx.now }
   hotel.resigned_at[playing.seat] = tx.now
   hotel.game = game
   db.hotels.put(code, hotel)

@@ -15,7 +15,7 @@ const past_hotels_shown = 20
 // The hotels in which the user is waiting or playing, with their codes, latest first.
 pub fn current_hotels(db: State, user_id: Str) -> List<(Text, Hotel)> {
   found = db.hotels.all_with_key(it => it.current, user_id).to_list()
-  found.sorted_by(((_, hotel)) => hotel.changed).reversed()
+  found.sorted_by(((_, hotel)) => hotel.stage_began).reversed()
 }
 
 pub fn past_hotels(db: State, user_id: Str) -> List<(Text, Hotel)> {

@@ -32,7 +32,7 @@ Deal is backend.Change {
       (old db).hotels.row(@code) is some(was)
         and PlayerCount.of(was.players.size) is some(seats)
         and db.hotels.row(@code)
-          == Hotel { ..was, game: Game(seats, @lot % seats), changed: tx.now }
+          == Hotel { ..was, game: Game(seats, @lot % seats), stage_began: tx.now }
     }
 
     // Each seat gets the hand that was drawn for it, so nobody's own numbers tell them a rival's.
@@ -56,7 +56,7 @@ Deal is backend.Change {
     }
 
     hotel.game = Game(count, first: @lot % count)
-    hotel.changed = tx.now
+    hotel.stage_began = tx.now
     db.hotels.put(@code, hotel)
   }
 }

@@ -11,42 +11,20 @@ pub type HotelName = Text
 pub data Player { id: Text, name: Text, is_robot: Bool = false }
 
 // A player's place in `players` is their seat, which is also the order of play.
+//
+// A hotel goes through stages: its lobby, then each turn, and then the end of its game. Whatever
+// happens within one leaves `stage_began` alone, such as taking a seat or asking for a rematch.
 pub data Hotel {
   name: HotelName,
   host_id: Text,
   pace: Pace,
   players: List<Player>,
   game: Game? = none,        // It's none until the deal.
-  changed: Moment,           // When it was opened, this turn began, or the game ended.
+  stage_began: Moment,       // When it was opened, this turn began, or the game ended.
   rematch: Text? = none,     // The code of the hotel that its players went on to.
   removed: List<Text> = [],  // The ids of the people whom the host is keeping out.
   resigned_at: Map<Seat, Moment> = Map(),
 } where players.size <= max_players
-
-pub Hotel is store.Row {
-  version = 2
-
-  // Version 1 didn't save when someone resigned, and listed their game by `changed`. They keep
-  // that date, so the game stays where it was in their list.
-  fn upgrade(take old: HotelV1) -> Hotel {
-    HotelV1 { name, host_id, pace, players, game, changed, rematch, removed } = take old
-    resigned_at = Map.of(game?.resigned else [], seat => (seat, changed))
-    Hotel { name, host_id, pace, players, game, changed, rematch, removed, resigned_at }
-  }
-}
-
-data HotelV1 {
-  name: HotelName,
-  host_id: Text,
-  pace: Pace,
-  players: List<Player>,
-  game: Game? = none,
-  changed: Moment,
-  rematch: Text? = none,
-  removed: List<Text> = [],
-} where players.size <= max_players
-
-pub HotelV1 is store.Row
 
 pub fn Hotel.seat_of(self, player_id: Str) -> Seat? {
   claim match result {
@@ -66,11 +44,40 @@ pub fn Hotel.robot_to_play(self) -> Player? {
   if player.is_robot and not game.is_over() { player } else { none }
 }
 
-pub fn Hotel.turn_ends(self) -> Moment { @changed + @pace.turn_time }
+pub fn Hotel.turn_ends(self) -> Moment { @stage_began + @pace.turn_time }
 
 // When that player resigned, or else when the game ended. It's none until then.
 pub fn Hotel.finished_at(self, seat: Seat) -> Moment? {
   game = try @game
   if game.resigned.has(seat) { return @resigned_at.get(seat) }
-  if game.is_over() { @changed } else { none }
+  if game.is_over() { @stage_began } else { none }
 }
+
+// ## How a hotel is saved, and was by earlier builds
+
+pub Hotel is store.Row {
+  version = 2
+  stage_began as "changed"
+
+  // Version 1 didn't save when someone resigned, and listed their game by `changed`. They keep
+  // that date, so the game stays where it was in their list.
+  fn upgrade(take old: HotelV1) -> Hotel {
+    HotelV1 { name, host_id, pace, players, game, changed, rematch, removed } = take old
+    resigned_at = Map.of(game?.resigned else [], seat => (seat, changed))
+    stage_began = changed
+    Hotel { name, host_id, pace, players, game, stage_began, rematch, removed, resigned_at }
+  }
+}
+
+data HotelV1 {
+  name: HotelName,
+  host_id: Text,
+  pace: Pace,
+  players: List<Player>,
+  game: Game? = none,
+  changed: Moment,
+  rematch: Text? = none,
+  removed: List<Text> = [],
+} where players.size <= max_players
+
+pub HotelV1 is store.Row

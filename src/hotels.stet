@@ -63,5 +63,5 @@ pub fn random_code() -> Text { codes.from_bytes(Random.bytes(codes.length)) }
 pub fn add(edit db: State, tx: Tx, code: Str, name: HotelName, pace: Pace, robots: [Player]) {
   if db.hotels.has(code) { fail calls.invalid("That didn't work. Please try again.") }
   players = [access.new_player(db, tx.user_id, tx.now)] + robots
-  db.hotels.insert(code, Hotel { name, host_id: tx.user_id, pace, players, changed: tx.now })
+  db.hotels.insert(code, Hotel { name, host_id: tx.user_id, pace, players, stage_began: tx.now })
 }

@@ -45,7 +45,7 @@ pub HotelIndexes is store.Indexes<Text, Hotel> {
       }
     }
 
-    if hotel.robot_to_play() is not none { @robot_due.add(hotel.changed + robot_pause) }
+    if hotel.robot_to_play() is not none { @robot_due.add(hotel.stage_began + robot_pause) }
   }
 }
 

@@ -81,8 +81,13 @@ fn edit_game(edit db: State, code: Str, elapsed: Duration = 0s, make_edit: fn(ed
   hotel = db.hotels.get(code) else panic("there's such a hotel")
   var game = copy hotel.game else panic("it has been dealt")
   make_edit(edit game)
-  changed = if game.turn == hotel.game?.turn { hotel.changed } else { hotel.changed + elapsed }
-  db.hotels.put(code, Hotel { ..hotel, game, changed })
+  stage_began = if game.turn == hotel.game?.turn {
+    hotel.stage_began
+  } else {
+    hotel.stage_began + elapsed
+  }
+
+  db.hotels.put(code, Hotel { ..hotel, game, stage_began })
 }
 
 // Saves a whole turn, in which seat 0 takes room 1.
@@ -114,7 +119,7 @@ fn skip_first(edit db: State, code: Str, elapsed: Duration) {
 
 fn resign(edit db: State, code: Str, seat: Seat) {
   edit_game(edit db, code, (edit game) => game.resign(seat))
-  _ = db.hotels.update(code, hotel => { hotel.resigned_at[seat] = hotel.changed })
+  _ = db.hotels.update(code, hotel => { hotel.resigned_at[seat] = hotel.stage_began })
   logbook.add(edit db, code, seat, :resigned)
 }
 
@@ -369,7 +374,7 @@ test "a turn's clock starts with it, and is left alone" {
   rule = "a turn's clock starts with it, and is left alone"
   expect rule_broken_by("bo", elapsed: 3m, db => skip_first(edit db, "plaza", 1m)) == rule
   for hotel in [
-    Hotel { ..dealt_hotel(), changed: Moment.epoch() + 1m },
+    Hotel { ..dealt_hotel(), stage_began: Moment.epoch() + 1m },
     Hotel { ..dealt_hotel(), pace: :leisurely },
   ] {
     expect rule_broken_by("ann", elapsed: 1m, db => db.hotels.put("plaza", hotel)) == rule
@@ -393,7 +398,7 @@ test "the date of a resignation, or of a game's end, never changes" {
   (code, hotel) = each(
     ("tesla", Hotel { ..robots_hotel(), resigned_at: Map.of([Seat(3)], it => (it, later)) }),
     ("tesla", Hotel { ..robots_hotel(), resigned_at: Map() }),
-    ("astor", Hotel { ..won_hotel(), changed: later }),
+    ("astor", Hotel { ..won_hotel(), stage_began: later }),
   )
   expect rule_broken_by("ann", elapsed: 1m, db => db.hotels.put(code, hotel)) == dated
 }

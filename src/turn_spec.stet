@@ -26,7 +26,7 @@ pub spec fn saves_game(before: State, after: State, code: Str, move: Move, now: 
   (some(was), some(hotel)) = (before.hotels.row(code), after.hotels.row(code)) else return false
   (some(earlier), some(later)) = (was.game, hotel.game) else return false
   earlier.after_playing(move, lucky_by_seat(before, code, was)) == later
-    and identical(hotel, Hotel { ..was, game: later, changed: now })
+    and identical(hotel, Hotel { ..was, game: later, stage_began: now })
     and after.hotels.differs_only_at(before.hotels, code)
 }
 

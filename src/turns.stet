@@ -53,7 +53,7 @@ pub fn take_turn(edit db: State, player_id: Str, code: Str, turn: Int, move: Mov
     })
   }
 
-  db.hotels.put(code, Hotel { ..playing.hotel, game, changed: now })
+  db.hotels.put(code, Hotel { ..playing.hotel, game, stage_began: now })
   logbook.add(edit db, code, playing.seat, :played(move.card, move.room, checked_out))
 }
 

@@ -6,5 +6,5 @@ import ../hotel { Hotel, Player }
 pub fn lobby_with(seated: [Str], removed: List<Text> = []) -> Hotel {
   players = seated.map(id => Player { id, name: id, is_robot: id == "zeno" })
   host_id = players.first_where(player => not player.is_robot)?.id else panic("it needs a host")
-  Hotel { name: "The Ritz", host_id, pace: :brisk, changed: Moment.epoch(), players, removed }
+  Hotel { name: "The Ritz", host_id, pace: :brisk, stage_began: Moment.epoch(), players, removed }
 }

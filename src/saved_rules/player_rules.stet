@@ -51,7 +51,7 @@ fn ends_turn_by_right(was: Hotel?, now: Hotel?, entry: Entry?, user_id: Str, tim
   seat = hotel.seat_of(user_id) else return false
   seat != earlier.current
     and not earlier.resigned.has(seat)
-    and time >= hotel.changed + hotel.pace.turn_time
+    and time >= hotel.stage_began + hotel.pace.turn_time
 }
 
 fn resigns_only_self(was: Hotel?, now: Hotel?, user_id: Str) -> Bool {

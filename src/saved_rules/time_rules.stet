@@ -21,8 +21,11 @@ pub fn check(before: State, after: State, edit tx: Tx) {
 fn keeps_clock(was: Hotel?, now: Hotel?, time: Moment) -> Bool {
   later = now?.game else return true
   if now?.pace != was?.pace { return false }
-  if later.turn != was?.game?.turn { return now?.changed == time }
-  now?.changed == was?.changed or later.is_over()
+  if later.turn != was?.game?.turn { return now?.stage_began == time }
+
+  // A resignation out of turn can end the game with no new turn. There's then no clock to keep, and
+  // `dates_each_finish` checks the time instead.
+  now?.stage_began == was?.stage_began or later.is_over()
 }
 
 // Whether each player who had finished keeps their date, and each who finishes now gets this one.
