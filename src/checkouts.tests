@@ -87,6 +87,7 @@ fn expect_to_read_properly(counts: [Checkouts; 4]) {
 
     tab.visit("/")
     expect tab.texts(css(".listing .badge")) == [headline]
+    expect tab.count(css(".listing .badge.success")) == if winners.has(1) { 1 } else { 0 }
   })
 }
 

@@ -66,6 +66,7 @@ test "the first screen says how each game stands, and puts one's own turn first"
 
     (mine, theirs) =
       (first.open_tab("/").texts(css(".badge")), second.open_tab("/").texts(css(".badge")))
+    expect first.open_tab("/").texts(css(".badge.primary")) == ["Your turn"]
     expect mine[..2] == ["Your turn", "In the lobby"] and mine.size == 3
     expect theirs[..3] == ["In the lobby", "{first_name}'s turn", "You resigned"]
     expect (mine[2] == "You win!") == (winners == [0])

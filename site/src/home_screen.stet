@@ -41,15 +41,13 @@ view ListingCard(listing: Listing) {
       <h3>{listing.name}</h3>
       <p class="muted">{listing.players.map(name => "{name}").join(", ")}</p>
     </div>
-    match listing.standing {
-      :in_lobby => <span class="badge">"In the lobby"</span>
-      :my_turn => <span class="badge primary">"Your turn"</span>
-      :waiting_for(name) => <span class="badge">"{name}'s turn"</span>
-      :resigned => <span class="badge">"You resigned"</span>
-      :over(has_won, others) => <span class="badge" class.success={has_won}>
-        {wording.outcome(has_won, others)}
-      </span>
-    }
+    <span
+      class="badge"
+      class.primary={listing.standing is :my_turn}
+      class.success={listing.standing is :over(true, _)}
+    >
+      {wording.badge(listing.standing)}
+    </span>
   </a>
 }
 

@@ -26,9 +26,6 @@ view Score(player: PlayerView, game: GameView, is_chosen: Bool, on.choose) {
   live checked_out = game.checked_out.filter(guest => guest.seat == player.seat)
   live is_me = player.seat == game.my_seat
 
-  // A rival's count would hint at their numbers, so the page is never sent it.
-  live near_misses = if @is_me { game.my_near_misses.size } else { 0 }
-
   <li class="seat-{player.seat}" class.current={player.seat == game.current and not game.is_over}>
     <Token seat={player.seat}/>
     <div class="who">
@@ -39,14 +36,10 @@ view Score(player: PlayerView, game: GameView, is_chosen: Bool, on.choose) {
         if game.winners.has(player.seat) { <Icon name={icons.crown}/> }
       </strong>
       <small>
-        if game.resigned.has(player.seat) {
-          "Resigned"
-        } else {
-          {wording.score(@checked_out.size)}
-          if @near_misses > 0 {
-            ", "
-            <span class="near-misses">{@near_misses.with_noun("near miss", "near misses")}</span>
-          }
+        {wording.score(game, player.seat)}
+        if wording.near_miss_count(game, player.seat) is some(count) {
+          ", "
+          <span class="near-misses">{count}</span>
         }
       </small>
     </div>
