@@ -3,6 +3,7 @@
 import calls
 import server/private_rows
 import ../share/house_rules { Seat }
+import ../share/refusals
 import ./account
 import ./game { Game }
 import ./hand { Hand }
@@ -41,9 +42,7 @@ pub fn invitation(db: State, code: Str) -> Hotel {
 }
 
 pub fn check_not_removed(hotel: Hotel, user_id: Str) {
-  if hotel.removed.has(user_id) {
-    fail calls.forbidden("The host removed you from this hotel.")
-  }
+  if hotel.removed.has(user_id) { fail calls.forbidden(refusals.removed) }
 }
 
 // The ids of the people who are kept out. Only the host is told, and only until the deal.

@@ -2,6 +2,7 @@
 import calls
 import server/backend { Tx, User }
 import ../share/house_rules { max_players }
+import ../share/refusals
 import ./access
 import ./account
 import ./hotel { Hotel, Player }
@@ -69,7 +70,7 @@ export mutation close(_user: User, edit db: State, edit tx: Tx, code: Text) {
 
 fn add_player(edit hotel: Hotel, player: Player) {
   check_not_dealt(hotel)
-  if hotel.players.size >= max_players { fail calls.invalid("Every seat is taken.") }
+  if hotel.players.size >= max_players { fail calls.invalid(refusals.full) }
   hotel.players.push(player)
 }
 
@@ -83,5 +84,5 @@ fn remove_player(edit hotel: Hotel, id: Str) {
 }
 
 pub fn check_not_dealt(hotel: Hotel) {
-  if hotel.game is not none { fail calls.invalid("This game has already begun.") }
+  if hotel.game is not none { fail calls.invalid(refusals.already_dealt) }
 }

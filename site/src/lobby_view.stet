@@ -6,6 +6,7 @@ import widgets/dialog
 import widgets/toasts
 import ../../share/codes
 import ../../share/house_rules { max_players, min_players }
+import ../../share/refusals
 import ../../src/dealing
 import ../../src/hotel_view { HotelView, PlayerView }
 import ../../src/lobby
@@ -38,13 +39,11 @@ pub view Lobby(hotel: HotelView) {
           </button>
         </div>
       } else if hotel.am_removed {
-        <p class="alert">"The host removed you from this hotel."</p>
+        <p class="alert">{refusals.removed}</p>
       } else if hotel.is_dealt {
-        <p class="alert">
-          "This game has already begun. Ask the host to invite you to the next one."
-        </p>
+        <p class="alert">"{refusals.already_dealt} Ask the host to invite you to the next one."</p>
       } else if hotel.players.size >= max_players {
-        <p class="alert">"Every seat is taken."</p>
+        <p class="alert">{refusals.full}</p>
       } else {
         <button class="primary" on.click={await Server.lobby.join(hotel.code)}>
           "Take a seat"
