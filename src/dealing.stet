@@ -12,9 +12,10 @@ import ./hotel { Hotel }
 import ./turn_spec { hand_of }
 
 // Every number of players divides this, so each of them is as likely to go first.
-const lots = 60
+pub const lots = 60
 
-// This draws enough for a full hotel, since only the transaction knows who has a seat.
+// This draws enough for a full hotel, since only the transaction knows who has a seat. The tests'
+// helpers/stacked_deal.tests answers these draws in this order, so change the two together.
 export mutation deal(_user: User, code: Text) -> After<Deal, ()> {
   var hands = List<Hand>()
   for _ in 0..max_players { hands.push(random_hand()) }

@@ -39,6 +39,7 @@ pub fn Game.new(player_count: PlayerCount, first: Seat) -> Game {
 }
 
 pub fn Game.has_won(self, seat: Int) -> Bool {
+  // This says 2, and not `checkouts_to_win`, so that a slip in that constant fails the proof.
   claim result == (@checked_out.count(guest => guest.seat == seat) >= 2)
 
   @checked_out.count(guest => guest.seat == seat) >= checkouts_to_win
@@ -87,7 +88,8 @@ pub fn Game.is_over(self) -> Bool {
     if @has_won(seat) { result }
   }
 
-  // With no winner, it's over just when it has been abandoned or has had all of its turns.
+  // With no winner, it's over just when it has been abandoned or has had all of its turns. This
+  // says 1_000, and not `max_turns`, so that a slip in that constant fails the proof.
   claim if every seat: Seat { not @has_won(seat) } { result == (@is_abandoned or @turn > 1_000) }
 
   @checked_out.any(guest => @has_won(guest.seat)) or @is_abandoned or @turn > max_turns

@@ -33,6 +33,9 @@ pub fn Hand.play(edit self, card: Card) -> Bool {
 }
 
 // Each hand is drawn by itself, so one's own numbers say nothing about anyone else's.
+//
+// Scenes choose their hands by answering each draw that this and `shuffled` make, in order. So if
+// you change how either draws, change helpers/stacked_deal.tests to match.
 pub fn random_hand() -> Hand {
   var numbers = List<LuckyNumber>()
   for number in lowest_lucky..=highest_lucky { numbers.push(number) }

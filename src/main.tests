@@ -6,7 +6,7 @@ import ./helpers/accounts { joined }  // so that stet eval has it
 // Starts the server and runs a scene.
 pub fn play(scene: fn()) { scenarios.run(main, settings: scene_settings(), scene) }
 
-// Put any settings that the server needs here, as in "LIMIT=5".
+// The server's settings in every scene: a first admin, and a simulated mail relay.
 pub fn scene_settings() -> List<Text> {
   [
     "ADMIN_EMAIL=admin@example.com",

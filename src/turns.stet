@@ -29,8 +29,8 @@ export mutation play(
   take_turn(edit db, tx.user_id, code, turn, Move { card, room }, tx.now)
 }
 
-// This is the only code that acts on everyone's lucky numbers. It returns nothing, and all that it
-// saves of them is who checked out.
+// Only this, and the saved rules that check it, act on everyone's lucky numbers. It returns
+// nothing, and all that it saves of them is who checked out.
 pub fn take_turn(edit db: State, player_id: Str, code: Str, turn: Int, move: Move, now: Moment) {
   claim succeeds == may_play(old db, player_id, code, turn, move)
   claim if succeeds { saves_game(old db, db, code, move, now) }

@@ -32,6 +32,8 @@ pub view MemberLayout(children: view()) in Layout {
 
   <TopBar>
     <a class="account" href="/account" aria-label="Your account">
+      // A printed Name can begin with an invisible mark, which would be taken for an initial. The
+      // initials have a box to themselves, so they can't turn any text around them.
       <Avatar name={Str(@name)}/>
       <span class="wide-only">{@name}</span>
     </a>

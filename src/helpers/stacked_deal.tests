@@ -1,9 +1,11 @@
 // Lets a scene choose what's dealt. The real main runs, but the shuffle gets the answers that are
-// listed in the setting DRAWS in place of random ones.
+// listed in the setting DRAWS in place of random ones. Those follow the exact draws of
+// `dealing.deal`, `hand.random_hand` and `hand.shuffled`.
 import json { Json }
 import server/scenarios { start }
 import ../../share/cards { Card }
 import ../../share/house_rules { highest_lucky, lowest_lucky, LuckyNumber, max_players }
+import ../dealing
 import ../hand { Hand }
 import ../main
 
@@ -49,7 +51,7 @@ fn setting_for(hands: [Hand]) -> Text {
     draws += shuffle_into(lucky + unlucky) + shuffle_into(hand.deck.map(card => Int(card)))
   }
 
-  first_player = Draw { choices: 60, answer: 0 }
+  first_player = Draw { choices: dealing.lots, answer: 0 }
   "DRAWS={json.encode(draws + [first_player])}"
 }
 
