@@ -1,27 +1,47 @@
 # Always Another Room
 
-A number game for two to six players in an endless hotel. Each has three secret lucky numbers. On your turn you play a card that moves every guest, and then check a new guest into an empty room below ten. A guest who reaches their owner's lucky number checks out, and two checkouts win. Friends join by a link or a code, robots can fill empty seats, and a game can be played together or over several days. The page at /rules has the cards to try, and NOTES.md has the finer rules.
+Always Another Room is a number game that two to six players play in their browsers, either together or over several days. Robots can fill the empty seats.
 
-Choose a player in the scores to see their notebook on the hotel: which rooms they've used, which are ruled out, and which could still be lucky for them. Each card in your hand shows the chance that it checks a rival out, and that a rival wins. Robots weigh the same chances. Notebooks are worked out from the logbook each time, so they cover games that were saved before they were added.
+It's set in a hotel whose rooms never end, and each player has three secret lucky numbers. On your turn you play a card that moves every guest, your rivals' too, and then you check a new guest into an empty room below ten. A guest who reaches one of their owner's lucky numbers checks out, and two checkouts win.
 
-When a card leaves a guest of yours next door to one of your unused lucky numbers, "Latest turns" tells you of the near miss, and your score counts it. Nobody else is told, since that would give the number away. Near misses are worked out from the logbook too.
+## Play a first game
 
-For a player who resigns, a game is finished at that moment, both in "Recent stays" and for the limit of 300 hotels a day. A resignation that was saved before such times were recorded keeps the date that it had at the upgrade: when that game's latest turn began, or when the game ended if it was over. That date doesn't move again.
+You need Stet, and Node 22.15 or later.
 
-Nobody can create an account or be invited as "You", in any capitals or with spaces around it, since the page calls its reader that. This has two limits. An account that already has the name keeps it, and goes on working. And look-alikes aren't caught, such as "Y0u", or "You" with a Cyrillic letter or an invisible character in it.
+1. Start the server from this folder. It keeps its accounts and games in data/.
 
-Someone whom the host removes stays out of that hotel, unless the host lets them back in before the deal. That goes by their account, so a second account gets round it.
+       stet run --watch
 
-Whoever first asks for a rematch hosts it, and nobody takes it over from them. If they go away, the others can open a new hotel.
+2. When it prints `Open http://127.0.0.1:8081`, open that address.
+3. Press **Create an account**. Enter `ann@example.com`, `Ann` and `a-long-password`, and press **Join**.
+4. The server prints its mail in place of sending it, as below. Copy your own code into **Code**, and press **Join** again.
 
-    stet run --watch    # serves it at http://127.0.0.1:8081, and needs Node 22.15 or later
-    stet prove --thorough && stet test --thorough --scripts
+       mail: not sent, to "ann@example.com": "Your code to join"
+       mail:   7gzk-zvnf-x5jj
 
-Create an account with the code that `stet run` prints in place of mailing it, and open a hotel. A built server starts with no settings, but nobody can join until it has a mail relay (below) or SMTP=log.
+5. Press **Open the doors**, then **Add a robot**, and then **Deal the lucky numbers**. The gold windows are your lucky rooms.
+6. Wait for the page to read "Your turn". If Cantor, the robot, goes first, that takes three seconds.
+7. Press one of your three cards, and the hotel shows where it would move everyone. Press a **+** on the ground floor to choose your new guest's room, and then press **Ring the bell**.
+
+"Latest turns" now has a line such as "You played Odd rooms and took room 1.", and Cantor plays next. **How to play** lets you try all nine cards.
+
+To play with friends, send them the hotel's link or its code before you deal. They can only reach a server that you've [put online](#putting-it-online).
+
+## What helps you choose a card
+
+- Choose a player in the scores to see their *notebook* on the hotel. It marks the rooms that they've used, those that are ruled out, and those that could still be lucky for them.
+- Each card in your hand shows its *risk*, which is the chance that it checks a rival out, and the chance that a rival wins. Robots weigh the same chances.
+- When a card leaves a guest of yours next door to one of your unused lucky numbers, "Latest turns" tells you of the *near miss*. Nobody else is told, since that would give the number away.
+
+NOTES.md has the finer rules.
 
 ## What's proved
 
-The proofs are about the server, and the rules that it shares with the page. What the page shows is only tested. Below, a player's *hand* is their lucky numbers and their deck, and a *hotel's view* is what the server sends to someone who opens that hotel.
+A proof covers every game that could be played, where a test covers only those that it tries. The proofs are about the server, and the rules that it shares with the page. What the page shows is only tested. This command checks both:
+
+    stet prove --thorough && stet test --thorough --scripts
+
+Below, a player's *hand* is their lucky numbers and their deck, and a *hotel's view* is what the server sends to someone who opens that hotel.
 
 **The rules of play** (share/, src/game.stet)
 - No two guests ever share a room, however large the numbers become.
@@ -89,41 +109,54 @@ The proofs are about the server, and the rules that it shares with the page. Wha
 
 ## What's only tested
 
-- That a valid deal, join, removal, "Let back in", skip, resignation or rematch is accepted, and that robots play when they're due.
-- The shuffle, the draw for who goes first, rematches and the limit of 20 hotels.
-- That the host keeps a seat, and gives nobody two.
-- That Remove unseats the player that it's asked to, the words that refuse them, the names in the host's list, and that no other route tells anyone else who was removed.
-- That a notebook rules out all that it should, and the size of a chance that isn't zero. Each is compared with a plain model.
-- Which card a robot prefers, and that the page works out each card's risk from the right guests and rivals, and from nothing secret.
-- That the page puts each near miss under its own turn, words it rightly, and counts it in just its owner's score.
-- That "Recent stays" and the day's limit go by the date when a game finished, and the dates that older resignations are given.
-- The list of one's hotels, the time that a player is told they have left, and which logbook entries are sent.
-- That over a whole game and its routes, a rival can't tell what a player was dealt, and that someone without a seat can't follow it.
-- That no request panics. Races, lost replies, crashes and restarts.
-- That no name turns the text around it. Names and screens are checked against a small model of Unicode's rules for direction, and one sentence is measured in Chromium.
-- That a store which an earlier build saved still opens and plays.
-- Accounts, and everything on the page.
+Tests check each of these, but no proof does.
+
+- A valid deal, join, removal, "Let back in", skip, resignation or rematch is accepted, and robots play when they're due.
+- Any lucky number or first card can be dealt, and any seat can go first.
+- Players who ask for a rematch end up in one hotel, and nobody is in more than 20 unfinished hotels.
+- The host keeps a seat, and gives nobody two.
+- Remove unseats the player that it's asked to. They're refused in the right words, the host's list has their name, and no other route tells anyone else who was removed.
+- A notebook rules out all that it should, and a chance that isn't zero has the right size. Each is compared with a plain model.
+- A robot prefers the card that it should. The page works out each card's risk from the right guests and rivals, and from nothing secret.
+- The page puts each near miss under its own turn, words it rightly, and counts it in just its owner's score.
+- "Recent stays" and the day's limit go by the date when a game finished, and older resignations keep their dates.
+- A player is sent the right list of hotels, the right time left and the right logbook entries.
+- Over a whole game and its routes, a rival can't tell what a player was dealt, and someone without a seat can't follow it.
+- No request panics, and games come through races, lost replies, crashes and restarts.
+- No name turns the text around it. Names and screens are checked against a small model of Unicode's rules for direction, and one sentence is measured in Chromium.
+- A store that an earlier build saved still opens and plays.
+- Accounts work, and so does everything on the page.
 
 test/longest_game.py also plays 1,000 turns on the built server, and compares each room, notebook and near miss with Python's own.
+
+## Known limits
+
+- The name "You" is refused, since the page calls its reader that, but an account that already has the name keeps it and goes on working. Look-alikes aren't caught, such as "Y0u", or "You" with a Cyrillic letter or an invisible character in it.
+- A host's removal goes by the person's account, so a second account gets round it.
+- Nobody takes over a rematch from its host. If the host goes away, the others can open a new hotel.
+- An invitation that has expired holds its address, so nobody can join with that until staff send it again or withdraw it.
+- A resignation that was saved before such times were recorded keeps the date that it had at the upgrade. That's when its game's latest turn began, or when the game ended if it was over, and it doesn't move again.
 
 ## Where things are
 
 - share/ has the cards, the rooms and the risks, which the server and the page both use. share/names.stet says how a name is shown.
-- src/game.stet has the rules of play, src/state.stet what's saved, src/saved_rules/ how that may change, and src/access.stet who may do what. src/notebooks.stet works out the notebooks, and src/near_misses.stet the near misses. Both follow guests with src/tracker.stet.
-- site/src/ is the page, which starts in app.stet.
+- src/ is the server. game.stet has the rules of play, state.stet says what's saved, saved_rules/ says how that may change, and access.stet says who may do what.
+- src/notebooks.stet and src/near_misses.stet work those out from the logbook each time, so they cover games of any age. Both follow guests with src/tracker.stet.
+- site/src/ is the page, which starts in app.stet. wording.stet has the words for how a game stands.
+- The tests are the .tests files and the scripts in test/. AGENTS.md lists the helpers that they share, which are in src/helpers/.
 
 The page uses Stet's look, icons, avatars, dialogs, toasts and tooltips. It leaves out extra/data_table, since the players, the scores and the logbook are short lists whose order is fixed, and extra/zoomable, since the whole hotel fits a phone.
-
-Staff can invite members and disable them. Admins also give roles, and can demote or disable each other. An invitation that has expired holds its address, so nobody can join with that until staff send it again or withdraw it.
 
 ## Putting it online
 Stet's pages are experimental, and `stet doc KNOWN.pages` lists their known bugs.
 
 For a hosting service, run `stet release --verify --target x86_64-linux-gnu` and then `stet deploy docker`, which adds a Dockerfile and out/backup. Ship everything in out/, and give it these settings. `stet doc DEPLOY BACKUPS` has the rest.
-- HOST=0.0.0.0 serves other machines, and PORT is 8080 by default. HOSTS lists the names that people call it by, separated by commas, such as notes.example.com or a router's nas.lan or nas.fritz.box. The server refuses any other, apart from an address or a local name such as localhost.
+- HOST=0.0.0.0 serves other machines, and PORT is 8080 by default. HOSTS lists the names that people call it by, separated by commas, such as hotel.example.com or a router's nas.lan or nas.fritz.box. The server refuses any other, apart from an address or a local name such as localhost.
 - STET_BEHIND_PROXY=https says that a proxy in front of it handles TLS. With no proxy, as on a local network, set it to `none`. Passwords and cookies then travel unencrypted.
 - DATA is the folder that it saves in, which has to be on a disk that lasts. After the first start, set DATA_THERE=1, so that it won't start empty if that disk is missing. Back it up with `out/backup --from FOLDER --to NEW_FOLDER`, and never with cp.
 - ADMIN_EMAIL and ADMIN_PASSWORD add an admin. Use an address that's yours, since its mail can reset the password. If no admin can sign in, a new address adds another.
-- SMTP is the mail relay's HOST:PORT, and SMTP_LOGIN is user:password@HOST if it needs a login. MAIL_FROM is the sender's address, and SITE_URL is where a mail's links lead.
+- SMTP is the mail relay's HOST:PORT, and SMTP_LOGIN is user:password@HOST if it needs a login. MAIL_FROM is the sender's address, and SITE_URL is where a mail's links lead. A built server starts without these, but nobody can join until it has a relay, or SMTP=log to print its mail.
+
+Staff can invite members and disable them, under People on their account's page. Admins also give roles, and can demote or disable each other.
 
 Take a backup before you upgrade from a build that didn't record the times of resignations, since that build won't start on the data afterwards.

@@ -1,7 +1,7 @@
 // Scenes run the real main on a simulated network, disk and clock.
 import test_tabs { css, open_tab, wait }
 import server/scenarios
-import ./helpers/accounts { joined }  // so that stet eval has it
+import ./helpers/accounts { join_by_form, joined }  // `joined` is for stet eval.
 
 // Starts the server and runs a scene.
 pub fn play(scene: fn()) { scenarios.run(main, settings: scene_settings(), scene) }
@@ -37,5 +37,25 @@ test "a visitor watches the cards at work, and then tries them" with scenarios, 
     expect tab.texts(css(".window.occupied"))[0] == "50" and tab.count(css(".room-number")) == 0
     tab.click(css("[data-card=next_door]"))
     expect tab.texts(css(".room-number")) == ["51"]
+  })
+}
+
+test "a newcomer plays a first turn against a robot, as README.md says" with scenarios, test_tabs {
+  play(() => {
+    tab = open_tab("/")
+    join_by_form(tab, "Ann")
+    for button in ["Open the doors", "Add a robot", "Deal the lucky numbers"] {
+      wait(1s)
+      tab.click(button)
+    }
+
+    wait(4s)
+    expect tab.is_visible("Your turn") and tab.count(css(".window.lucky")) == 3
+    card = copy tab.texts(css(".playing-card strong"))[0]
+    tab.click(css(".playing-card:first-child"))
+    tab.click("Check into room 1")
+    tab.click("Ring the bell")
+    expect tab.texts(css(".logbook li"))[0] == "You played {card} and took room 1."
+    expect tab.is_visible("Cantor's turn")
   })
 }
